@@ -1,0 +1,12 @@
+// Writes the lines of data that come before a reply's `ok`.
+import ./arch
+import ./gantry { Gantry }
+
+pub fn poll(gantry: Gantry) -> Text {
+  var lines = "state empty\narch {arch.x_of(gantry.pose.station)}\n"
+  for brush, extension in gantry.pose.extensions {
+    lines.add("brush {arch.bank_of(brush).name} {arch.slot_of(brush)} {extension}\n")
+  }
+
+  lines
+}
