@@ -1,5 +1,9 @@
 // These tests run the real main on a simulated network and clock.
-import server/scenarios { checkpoint, send_sigterm, write_bytes }
+import tasks
+import server/scenarios { checkpoint, close, send_sigterm, write_bytes }
+import ./fleet
+
+const describe_van = "vehicle van-7\n{fleet.van}\nend\n"
 
 fn with_server(scenario: fn()) {
   scenarios.run(main, settings: ["--listen", "127.0.0.1:8090"], scenario)
@@ -43,5 +47,33 @@ test "a shutdown doesn't wait for an idle client" with scenarios {
     expect since.exit_codes() == [0]
     elapsed_ms = checkpoint().at - since.at
     expect elapsed_ms < 1000
+  })
+}
+
+test "the bay holds one vehicle, which every panel sees" with scenarios {
+  with_server(() => {
+    expect send("a", describe_van) == "ok\n"
+    expect send("b", "poll\n").starts_with("state parked\nvehicle van-7")
+    expect send("b", describe_van) == "error occupied\n"
+    expect send("b", "leave\nleave\n") == "ok\nerror no_vehicle\n"
+  })
+}
+
+test "a description that is bad, cut off or endless admits nothing" with scenarios {
+  with_server(() => {
+    expect send("a", "vehicle van\n{fleet.van}\nfitting hoze 0..1 0..1 0..1\nend\n")
+      == "error bad_vehicle line 7: a fitting is a mirror, a beacon or a hose\n"
+
+    expect send("b", "vehicle van\n{fleet.van}\n") == ""
+    close("b")
+    expect send("c", "vehicle van\n{"section 1 1:1\n".repeat(351)}") == "error too_long\n"
+    expect send("a", "poll\n").starts_with("state empty\n")
+  })
+}
+
+test "of several vehicles that arrive at once, one gets the bay" with scenarios {
+  with_server(() => {
+    replies = simulate(only: [], () => tasks.map_index(3, i => send("panel-{i}", describe_van)))
+    expect replies.sorted() == ["error occupied\n", "error occupied\n", "ok\n"]
   })
 }

@@ -3,7 +3,12 @@ import ./arch
 import ./gantry { Gantry }
 
 pub fn poll(gantry: Gantry) -> Text {
-  var lines = "state empty\narch {arch.x_of(gantry.pose.station)}\n"
+  var lines = match gantry.visit {
+    some(visit) => "state parked\nvehicle {visit.vehicle.name}\n"
+    none => "state empty\n"
+  }
+
+  lines.add("arch {arch.x_of(gantry.pose.station)}\n")
   for brush, extension in gantry.pose.extensions {
     lines.add("brush {arch.bank_of(brush).name} {arch.slot_of(brush)} {extension}\n")
   }

@@ -4,8 +4,9 @@ import net
 import shared_state { SharedState }
 import tasks
 import server/listener
-import ./gantry { Gantry }
+import ./gantry { Gantry, Refusal }
 import ./report
+import ./vehicle { BadDescription }
 
 const max_line_size = 1024
 
@@ -14,13 +15,17 @@ pub shared port Bay = SharedState<Gantry>
 pub const options: listener.Options = listener.Options {
   shutdown_timeout: 4s,
   files_per_connection: 0,
-  limits: tasks.Limits { cpu: :per_slice(10s), memory: 1 << 20 },
+  request_read_timeout: 60s,
+  memory_per_connection: 512 << 10,  // A description is held until its last line arrives.
+  limits: tasks.Limits { cpu: :per_slice(10s), memory: 32 << 20 },
 }
 
-type Command = poll
+type Command = vehicle(name: Text) | leave | poll
 
-fn parse_command(line: [u8]) -> Command? {
-  match (try line.utf8()).words().list() {
+fn parse_command(line: Str) -> Command? {
+  match line.words().list() {
+    ["vehicle", name] => :vehicle(name)
+    ["leave"] => :leave
     ["poll"] => :poll
     else => none
   }
@@ -29,19 +34,49 @@ fn parse_command(line: [u8]) -> Command? {
 pub fn handle_connection(edit connection: listener.Connection) {
   loop {
     connection.mark_idle()  // A shutdown doesn't wait for a connection that is between requests.
-    line = connection.read_line(max_line_size)
+    line = connection.read_line(max_line_size).utf8_lossy()
 
     // A bad line closes the connection, since the client may be speaking some other protocol.
     command = parse_command(line) else return connection.send("error bad_command\n")
-    connection.send("{run_command(command)}ok\n")
+    description = if command is :vehicle(_) { read_description(edit connection) } else { [] }
+    connection.send(reply_to(command, description))
   }
 }
 
-// Returns the reply's lines of data.
-fn run_command(command: Command) -> Text {
-  match command {
-    :poll => shared_state.read(Bay, gantry => report.poll(gantry))
+// Reads the lines that follow a `vehicle` line, up to `end`.
+fn read_description(edit connection: listener.Connection) -> List<Text> {
+  var lines = List<Text>()
+  loop {
+    line = connection.read_line(max_line_size).utf8_lossy()
+    if line.trim() == "end" { return lines }
+    if lines.size >= vehicle.max_description_lines { fail listener.EndReason.too_long }
+    lines.push(line)
   }
+}
+
+fn reply_to(command: Command, description: [Text]) -> Text {
+  lines = run_command(command, description) catch e {
+    return match e {
+      Refusal(refusal) => "error {refusal.name}\n"
+      BadDescription(bad) => "error bad_vehicle line {bad.line_number}: {bad.problem.message}\n"
+    }
+  }
+
+  "{lines}ok\n"
+}
+
+// Returns the reply's lines of data.
+fn run_command(command: Command, description: [Text]) -> Text {
+  match command {
+    :vehicle(name) => {
+      arrival = Frozen.of(vehicle.parse(name, description))
+      shared_state.change(Bay, (gantry, _) => gantry.admit(arrival))
+    }
+    :leave => shared_state.change(Bay, (gantry, _) => gantry.release())
+    :poll => return shared_state.read(Bay, gantry => report.poll(gantry))
+  }
+
+  ""
 }
 
 // The listener calls this whenever a connection ends, unless handle_connection returned normally.

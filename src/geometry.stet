@@ -1,0 +1,18 @@
+// Blocks in a vehicle's own frame, in millimeters: x runs back from its nose, y runs to the right
+// from its center line, and z runs up from the floor.
+
+// From `low` up to, but not including, `high`.
+pub data Span { low: Int, high: Int }
+
+pub fn Span.new(low: Int, high: Int) -> Span { Span { low, high } }
+
+pub fn Span.encloses(self, other: Span) -> Bool { @low <= other.low and other.high <= @high }
+
+pub data Block { x: Span, y: Span, z: Span }
+
+pub fn Block.encloses(self, other: Block) -> Bool {
+  @x.encloses(other.x) and @y.encloses(other.y) and @z.encloses(other.z)
+}
+
+expect Span(0, 10).encloses(Span(0, 10))
+expect not Span(0, 10).encloses(Span(0, 11))

@@ -1,0 +1,120 @@
+// A vehicle's shape, and how it's read from a caller's description.
+import ./geometry { Block, Span }
+
+// A body has to fit in this, and a fitting in the other. That keeps every clearance inside the
+// arch's frame, even when the vehicle stands off center.
+pub const body_space = Block { x: Span(0, 25_000), y: Span(-1500, 1500), z: Span(0, 4500) }
+pub const fitting_space = Block { x: Span(-1000, 26_000), y: Span(-1900, 1900), z: Span(0, 4700) }
+
+// These are enough to give the longest and tallest body a width for every 100 mm square.
+const max_sections = 250
+const max_bands = 45
+const max_fittings = 100
+const max_name_size = 64
+pub const max_description_lines = max_sections + max_fittings
+
+pub table FittingKind | clearance: Int {
+  mirror              | 150
+  beacon              | 100
+  hose                | 300
+}
+
+pub data Fitting { kind: FittingKind, block: Block }
+
+pub type Vehicle {
+  pub readonly name: Text,
+  pub readonly length: Int = 0,
+  pub readonly body: List<Block> = [],
+  pub readonly fittings: List<Fitting> = [],
+  section_count: Int = 0,
+}
+
+pub table Problem | message: Str {
+  name            | "a name is 1 to 64 letters, digits, hyphens or underscores"
+  line            | "expected section, fitting or end"
+  length          | "a section's length is a number above 0"
+  band            | "expected HEIGHT:WIDTH, with heights rising from above 0"
+  kind            | "a fitting is a mirror, a beacon or a hose"
+  span            | "expected LOW..HIGH, with LOW below HIGH"
+  too_large       | "too large for the arch"
+  too_many        | "too many sections, bands or fittings"
+  no_body         | "the vehicle has no body"
+}
+
+// The `vehicle` line that opens a description is line 1.
+pub data BadDescription { line_number: Int, problem: Problem }
+
+// Reads the lines between `vehicle NAME` and `end`. One bad line refuses them all, since washing a
+// vehicle without one of its fittings would tear that fitting off.
+pub fn parse(name: Str, lines: [Text]) -> Vehicle {
+  if not is_name(name) { fail BadDescription { line_number: 1, problem: :name } }
+
+  var vehicle = Vehicle { name }
+  for index, line in lines {
+    vehicle.add_line(line) catch problem { fail BadDescription { line_number: index + 2, problem } }
+  }
+
+  if vehicle.body.is_empty() {
+    fail BadDescription { line_number: lines.size + 2, problem: :no_body }
+  }
+
+  vehicle
+}
+
+fn is_name(name: Str) -> Bool {
+  1 <= name.size <= max_name_size
+    and name.bytes.all(c => c.is_letter() or c.is_digit() or c is '-' | '_')
+}
+
+fn Vehicle.add_line(edit self, line: Str) {
+  words = line.words().list()
+  match words {
+    ["section", length, _, ..] => @add_section(length.to_int() else fail Problem.length, words[2..])
+    ["fitting", kind, x, y, z] => @add_fitting(Fitting {
+      kind: FittingKind.from_name(kind) else fail Problem.kind,
+      block: Block { x: parse_span(x), y: parse_span(y), z: parse_span(z) },
+    })
+    else => fail Problem.line
+  }
+}
+
+// Adds a row of the grid behind the others. Each band gives the width up to its height.
+fn Vehicle.add_section(edit self, length: Int, bands: [Str]) {
+  if length <= 0 { fail Problem.length }
+  if length > body_space.x.high - @length { fail Problem.too_large }
+  if @section_count >= max_sections or bands.size > max_bands { fail Problem.too_many }
+
+  x = Span(@length, @length + length)
+  var bottom = 0
+  for band in bands {
+    (height, width) = parse_band(band) else fail Problem.band
+    if height <= bottom or width < 0 { fail Problem.band }
+
+    block = Block { x, y: Span(-(width / 2), width - width / 2), z: Span(bottom, height) }
+    if not body_space.encloses(block) { fail Problem.too_large }
+    if width > 0 { @body.push(block) }
+    bottom = height
+  }
+
+  @length = x.high
+  @section_count += 1
+}
+
+fn Vehicle.add_fitting(edit self, fitting: Fitting) {
+  if not fitting_space.encloses(fitting.block) { fail Problem.too_large }
+  if @fittings.size >= max_fittings { fail Problem.too_many }
+  @fittings.push(fitting)
+}
+
+fn parse_band(text: Str) -> (Int, Int)? {
+  (height, width) = text.cut(':')
+  (try height.to_int(), try (try width).to_int())
+}
+
+fn parse_span(text: Str) -> Span {
+  (before, after) = text.cut_text("..")
+  low = before.to_int() else fail Problem.span
+  high = after?.to_int() else fail Problem.span
+  if low >= high { fail Problem.span }
+  Span(low, high)
+}

@@ -1,0 +1,69 @@
+test "sections follow each other, and a band of no width is a gap" {
+  van = parse("van-7", [
+    "section 1000 300:0 1100:1800",
+    "fitting mirror 1100..1200 -1200..-950 1300..1600",
+    "section 4000 2000:1901",
+  ])
+
+  expect van.length == 5000
+  expect van.body == [
+    Block { x: Span(0, 1000), y: Span(-900, 900), z: Span(300, 1100) },
+    Block { x: Span(1000, 5000), y: Span(-950, 951), z: Span(0, 2000) },
+  ]
+
+  mirror = Block { x: Span(1100, 1200), y: Span(-1200, -950), z: Span(1300, 1600) }
+  expect van.fittings == [Fitting { kind: :mirror, block: mirror }]
+}
+
+test "a bad line is refused by its number" {
+  cases: List<(Text, Problem)> = [
+    ("", :line),
+    ("section 100", :line),
+    ("fitting mirror 0..1 0..1", :line),
+    ("section 0 100:100", :length),
+    ("section long 100:100", :length),
+    ("section 100 100", :band),
+    ("section 100 0:100", :band),
+    ("section 100 200:100 200:50", :band),
+    ("section 100 100:-1", :band),
+    ("section 24901 100:100", :too_large),
+    ("section 9223372036854775807 100:100", :too_large),
+    ("section 100 4501:100", :too_large),
+    ("section 100 100:3001", :too_large),
+    ("section 100 100:9223372036854775807", :too_large),
+    ("fitting aerial 0..1 0..1 0..1", :kind),
+    ("fitting hose 5..5 0..1 0..1", :span),
+    ("fitting hose 0..1 1 0..1", :span),
+    ("fitting hose 0..1 0..1901 0..1", :too_large),
+    ("fitting hose -9223372036854775808..1 0..1 0..1", :too_large),
+  ]
+
+  for (line, expected) in cases {
+    _ = parse("van", ["section 100 100:100", line]) catch e {
+      expect (line, e) == (line, BadDescription { line_number: 3, problem: expected })
+      continue
+    }
+
+    panic("accepted {line}")
+  }
+}
+
+test "a description has room for the largest body, and no more lines" {
+  expect parse("bus", ["section 25000 4500:3000"]).body == [body_space]
+
+  sections = List.filled_by(251, i => "section 10 100:{i + 1}")
+  expect parse("bus", sections) fails BadDescription { line_number: 252, problem: :too_many }
+
+  fittings = List.filled_by(101, i => "fitting hose 0..1 0..1 0..{i + 1}")
+  expect parse("bus", fittings) fails BadDescription { line_number: 102, problem: :too_many }
+
+  bands = List.filled_by(46, i => "{i + 1}:10").join(" ")
+  expect parse("bus", ["section 10 {bands}"]) fails BadDescription { problem: :too_many, .. }
+}
+
+expect parse("v/n", []) fails BadDescription { line_number: 1, problem: :name }
+
+expect parse("van", ["section 100 100:0"]) fails BadDescription {
+  line_number: 3,
+  problem: :no_body,
+}
