@@ -1,4 +1,5 @@
 // Vehicles for the tests to wash.
+import ./vehicle { FittingKind, Vehicle }
 
 pub const van = """
   section 1000 300:0 1100:1800
@@ -7,3 +8,45 @@ pub const van = """
   fitting mirror 1100..1200 950..1200 1300..1600
   fitting beacon 2500..2700 -100..100 2000..2200
   """
+
+pub fn parse(description: Str) -> Vehicle {
+  lines: List<Text> = description.lines().map(line => "{line}")
+  vehicle.parse("test", lines) catch e { panic("a test's vehicle is bad: {e}") }
+}
+
+type Length = Int where 1 <= it <= 1500
+type Rise = Int where 1 <= it <= 1125
+type Width = Int where 0 <= it <= 3000
+type Extent = Int where 1 <= it <= 500
+type FittingX = Int where -1000 <= it <= 6000
+type FittingY = Int where -1900 <= it <= 1400
+type FittingZ = Int where 0 <= it <= 4200
+
+data SectionSketch { length: Length, bands: [(Rise, Width); 4] }
+data FittingSketch { kind: FittingKind, x: FittingX, y: FittingY, z: FittingZ, size: [Extent; 3] }
+
+// Generated numbers from which a vehicle of any odd shape can be described.
+pub type Sketch { sections: [SectionSketch; 5], fittings: [FittingSketch?; 4] }
+
+pub fn Sketch.vehicle(self) -> Vehicle {
+  var description = ""
+  for section in @sections {
+    description.add("section {section.length}")
+    var height = 0
+    for (rise, width) in section.bands {
+      height += rise
+      description.add(" {height}:{width}")
+    }
+
+    description.add("\n")
+  }
+
+  for slot in @fittings {
+    FittingSketch { kind, x, y, z, size } = slot else continue
+    description.add(
+      "fitting {kind.name} {x}..{x + size[0]} {y}..{y + size[1]} {z}..{z + size[2]}\n"
+    )
+  }
+
+  parse("{description}section 600 900:1200")  // Every other width may be 0.
+}

@@ -6,7 +6,13 @@ pub data Span { low: Int, high: Int }
 
 pub fn Span.new(low: Int, high: Int) -> Span { Span { low, high } }
 
+pub fn Span.size(self) -> Int { @high - @low }
+
+pub fn Span.mirrored(self) -> Span { Span(-@high, -@low) }
+
 pub fn Span.encloses(self, other: Span) -> Bool { @low <= other.low and other.high <= @high }
+
+pub data Point { x: Int, y: Int, z: Int }
 
 pub data Block { x: Span, y: Span, z: Span }
 

@@ -77,3 +77,13 @@ test "of several vehicles that arrive at once, one gets the bay" with scenarios 
     expect replies.sorted() == ["error occupied\n", "error occupied\n", "ok\n"]
   })
 }
+
+test "a map shows the outline, and all of it is missed before a wash" with scenarios {
+  with_server(() => {
+    expect send("a", "map left\n") == "error no_vehicle\n"
+    _ = send("a", "vehicle toy\nsection 200 100:0 200:200\nsection 100 300:400\nend\n")
+    expect send("a", "map left\n") == "map left 3 3\n..X\nXXX\n..X\nok\n"
+    expect send("a", "map top\n") == "map top 3 4\n..X\nXXX\nXXX\n..X\nok\n"
+    expect send("a", "poll\n").ends_with("cells brushed 0 jetted 0 missed 42\nok\n")
+  })
+}

@@ -1,6 +1,7 @@
 // Writes the lines of data that come before a reply's `ok`.
 import ./arch
-import ./gantry { Gantry }
+import ./gantry { Gantry, Refusal }
+import ./surface { Face }
 
 pub fn poll(gantry: Gantry) -> Text {
   var lines = match gantry.visit {
@@ -12,6 +13,28 @@ pub fn poll(gantry: Gantry) -> Text {
   for brush, extension in gantry.pose.extensions {
     lines.add("brush {arch.bank_of(brush).name} {arch.slot_of(brush)} {extension}\n")
   }
+
+  if gantry.visit is some(visit) {
+    tally = visit.coverage.tally()
+    lines.add("cells brushed {tally.brushed} jetted {tally.jetted} missed {tally.missed}\n")
+  }
+
+  lines
+}
+
+// Draws one face's grid, with its highest row first and a dot where there is no surface.
+pub fn map(gantry: Gantry, face: Face) -> Text {
+  visit = gantry.visit else fail Refusal.no_vehicle
+  (columns, rows) = surface.grid_size(visit.vehicle.value, face)
+  var grid = List.filled(rows, List.filled(columns, u8('.')))
+  for index, cell in visit.coverage.cells.value {
+    if cell.face == face {
+      grid[cell.row][cell.column] = visit.coverage.marks[index].symbol
+    }
+  }
+
+  var lines = "map {face.name} {columns} {rows}\n"
+  for row in reverse grid { lines.add("{row.utf8_lossy()}\n") }
 
   lines
 }

@@ -6,6 +6,7 @@ import tasks
 import server/listener
 import ./gantry { Gantry, Refusal }
 import ./report
+import ./surface { Face }
 import ./vehicle { BadDescription }
 
 const max_line_size = 1024
@@ -20,13 +21,14 @@ pub const options: listener.Options = listener.Options {
   limits: tasks.Limits { cpu: :per_slice(10s), memory: 32 << 20 },
 }
 
-type Command = vehicle(name: Text) | leave | poll
+type Command = vehicle(name: Text) | leave | poll | map(Face)
 
 fn parse_command(line: Str) -> Command? {
   match line.words().list() {
     ["vehicle", name] => :vehicle(name)
     ["leave"] => :leave
     ["poll"] => :poll
+    ["map", face] => :map(try Face.from_name(face))
     else => none
   }
 }
@@ -74,6 +76,7 @@ fn run_command(command: Command, description: [Text]) -> Text {
     }
     :leave => shared_state.change(Bay, (gantry, _) => gantry.release())
     :poll => return shared_state.read(Bay, gantry => report.poll(gantry))
+    :map(face) => return shared_state.read(Bay, gantry => report.map(gantry, face))
   }
 
   ""

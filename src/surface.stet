@@ -1,0 +1,95 @@
+// Traces a vehicle's outline from five directions, into square cells.
+import ./geometry { Block, Point, Span }
+import ./vehicle { Vehicle }
+
+const cell_size = 100
+
+pub type Face = left | right | top | front | rear
+
+// A cell is judged at `center`, which is the outermost point of the body in its middle.
+pub data Cell { face: Face, column: Int, row: Int, center: Point }
+
+// A block as it looks from outside one face. Depth grows away from the viewer.
+data View { across: Span, up: Span, depth: Span }
+
+fn Face.view(self, block: Block) -> View {
+  match self {
+    :left => View { across: block.x, up: block.z, depth: block.y }
+    :right => View { across: block.x, up: block.z, depth: block.y.mirrored() }
+    :top => View { across: block.x, up: block.y, depth: block.z.mirrored() }
+    :front => View { across: block.y, up: block.z, depth: block.x }
+    :rear => View { across: block.y, up: block.z, depth: block.x.mirrored() }
+  }
+}
+
+// Undoes `view` for one point.
+fn Face.point(self, across: Int, up: Int, depth: Int) -> Point {
+  match self {
+    :left => Point { x: across, y: depth, z: up }
+    :right => Point { x: across, y: -depth - 1, z: up }
+    :top => Point { x: across, y: up, z: -depth - 1 }
+    :front => Point { x: depth, y: across, z: up }
+    :rear => Point { x: -depth - 1, y: across, z: up }
+  }
+}
+
+// The smallest block of whole cells that holds the body, stands on the floor and is centered.
+fn bounds(vehicle: Vehicle) -> Block {
+  var half_width = 0, height = 0
+  for block in vehicle.body {
+    half_width = max(half_width, block.y.high.round_up(cell_size))
+    height = max(height, block.z.high.round_up(cell_size))
+  }
+
+  length = vehicle.length.round_up(cell_size)
+  Block { x: Span(0, length), y: Span(-half_width, half_width), z: Span(0, height) }
+}
+
+// Returns how many columns and rows a face's grid has.
+pub fn grid_size(vehicle: Vehicle, face: Face) -> (Int, Int) {
+  window = face.view(bounds(vehicle))
+  (window.across.size() / cell_size, window.up.size() / cell_size)
+}
+
+// Returns a cell for each square of each face's grid that has some of the body behind its middle.
+pub fn trace(vehicle: Vehicle) -> List<Cell> {
+  Face.all.flat_map(face => trace_face(vehicle, face))
+}
+
+fn trace_face(vehicle: Vehicle, face: Face) -> List<Cell> {
+  window = face.view(bounds(vehicle))
+  (columns, rows) = grid_size(vehicle, face)
+  var depths: List<Int?> = List.filled(columns * rows, none)
+  for block in vehicle.body {
+    view = face.view(block)
+    covered_rows = squares_within(view.up, window.up)
+    covered_columns = squares_within(view.across, window.across)
+    for row in covered_rows.low..covered_rows.high {
+      for column in covered_columns.low..covered_columns.high {
+        edit nearest = depths[row * columns + column]
+        nearest = min(nearest else view.depth.low, view.depth.low)
+      }
+    }
+  }
+
+  var cells = List<Cell>()
+  for index, nearest in depths {
+    depth = nearest else continue
+    (column, row) = (index % columns, index / columns)
+    center = face.point(middle_of(column, window.across), middle_of(row, window.up), depth)
+    cells.push(Cell { face, column, row, center })
+  }
+
+  cells
+}
+
+fn middle_of(square: Int, window: Span) -> Int { window.low + square * cell_size + cell_size / 2 }
+
+// Returns the numbers of the window's squares whose middles are in `span`.
+fn squares_within(span: Span, window: Span) -> Span {
+  first_middle = middle_of(0, window)
+  Span(
+    (span.low - first_middle).ceil_div(cell_size),
+    (span.high - first_middle).ceil_div(cell_size),
+  )
+}
