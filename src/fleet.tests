@@ -1,4 +1,5 @@
 // Vehicles for the tests to wash.
+import ./arch { Position }
 import ./vehicle { FittingKind, Vehicle }
 
 pub const van = """
@@ -50,3 +51,11 @@ pub fn Sketch.vehicle(self) -> Vehicle {
 
   parse("{description}section 600 900:1200")  // Every other width may be 0.
 }
+
+type Along = Int where -500 <= it <= 500
+type Across = Int where -300 <= it <= 300
+
+// A generated position that is in the bay.
+pub type Parking { x: Along, y: Across }
+
+pub fn Parking.position(self) -> Position { Position { x: @x, y: @y } }

@@ -10,11 +10,25 @@ pub fn Span.size(self) -> Int { @high - @low }
 
 pub fn Span.mirrored(self) -> Span { Span(-@high, -@low) }
 
+pub fn Span.shifted(self, distance: Int) -> Span { Span(@low + distance, @high + distance) }
+
+pub fn Span.grown(self, margin: Int) -> Span { Span(@low - margin, @high + margin) }
+
+pub fn Span.overlaps(self, other: Span) -> Bool { @low < other.high and other.low < @high }
+
 pub fn Span.encloses(self, other: Span) -> Bool { @low <= other.low and other.high <= @high }
 
 pub data Point { x: Int, y: Int, z: Int }
 
 pub data Block { x: Span, y: Span, z: Span }
+
+pub fn Block.grown(self, margin: Int) -> Block {
+  Block { x: @x.grown(margin), y: @y.grown(margin), z: @z.grown(margin) }
+}
+
+pub fn Block.overlaps(self, other: Block) -> Bool {
+  @x.overlaps(other.x) and @y.overlaps(other.y) and @z.overlaps(other.z)
+}
 
 pub fn Block.encloses(self, other: Block) -> Bool {
   @x.encloses(other.x) and @y.encloses(other.y) and @z.encloses(other.z)
@@ -22,3 +36,5 @@ pub fn Block.encloses(self, other: Block) -> Bool {
 
 expect Span(0, 10).encloses(Span(0, 10))
 expect not Span(0, 10).encloses(Span(0, 11))
+expect Span(0, 10).overlaps(Span(9, 20))
+expect not Span(0, 10).overlaps(Span(10, 20))
