@@ -1,17 +1,48 @@
-// The wash bay's state, and the rules for changing it. Nothing here uses a port.
-import ./arch { Pose }
+// The wash bay's state, and the rules for changing it. Nothing here uses a port: time is a count of
+// ticks, which the caller supplies.
+import ./arch { Pose, Position }
 import ./coverage { Coverage }
+import ./plan { Plan }
 import ./surface
 import ./vehicle { Vehicle }
 
-pub type Refusal = no_vehicle | occupied
+const scan_speed = 5  // stations in a tick
+
+pub type Refusal = no_vehicle | occupied | busy
+
+// A scan runs out to the far end of the pass and then back home, where washing begins. The plan is
+// made as the scan starts, so that a tick never has that much work to do.
+pub type Stage =
+  | parked
+  | scanning_out(Frozen<Plan>)
+  | scanning_back(Frozen<Plan>)
+  | washing(Frozen<Plan>)
+  | done
+
+pub fn Stage.is_under_way(self) -> Bool {
+  match self {
+    :scanning_out(_) | :scanning_back(_) | :washing(_) => true
+    :parked | :done => false
+  }
+}
 
 // One vehicle's stay in the bay. Every change copies the state, so its large parts are frozen.
-pub data Visit { vehicle: Frozen<Vehicle>, coverage: Coverage }
+pub data Visit {
+  vehicle: Frozen<Vehicle>,
+  coverage: Coverage,
+  position: Position = Position {},
+  stage: Stage = :parked,
+}
 
-pub type Gantry { pub readonly pose: Pose = Pose {}, pub readonly visit: Visit? = none }
+pub type Gantry {
+  pub readonly ticks: Int = 0,
+  pub readonly pose: Pose = Pose {},
+  pub readonly visit: Visit? = none,
+}
 
 pub fn Gantry.new() -> Gantry { Gantry {} }
+
+fn Gantry.is_moving(self) -> Bool { @visit is some(visit) and visit.stage.is_under_way() }
 
 pub fn Gantry.admit(edit self, take vehicle: Frozen<Vehicle>) {
   if @visit is not none { fail Refusal.occupied }
@@ -20,5 +51,42 @@ pub fn Gantry.admit(edit self, take vehicle: Frozen<Vehicle>) {
 
 pub fn Gantry.release(edit self) {
   if @visit is none { fail Refusal.no_vehicle }
+  if @is_moving() { fail Refusal.busy }
   @visit = none
+}
+
+pub fn Gantry.order_wash(edit self) {
+  edit visit = @visit else fail Refusal.no_vehicle
+  if visit.stage.is_under_way() { fail Refusal.busy }
+  visit.stage = :scanning_out(Frozen.of(Plan(visit.vehicle.value, visit.position)))
+}
+
+// Runs every tick up to `now`. Those in which nothing moves cost nothing.
+pub fn Gantry.advance_to(edit self, now: Int) {
+  while @ticks < now and @is_moving() { @tick() }
+
+  @ticks = max(@ticks, now)
+}
+
+fn Gantry.tick(edit self) {
+  @ticks += 1
+  edit visit = @visit else return
+  match visit.stage {
+    :parked | :done => {}
+    :scanning_out(plan) => {
+      if @pose.station < plan.value.last_station() {
+        @pose.station = min(@pose.station + scan_speed, plan.value.last_station())
+      } else {
+        visit.stage = :scanning_back(plan)
+      }
+    }
+    :scanning_back(plan) => {
+      @pose.station = max(@pose.station - scan_speed, 0)
+      if @pose.station == 0 { visit.stage = :washing(plan) }
+    }
+    :washing(plan) => {
+      @pose = plan.poses[@pose.station + 1]
+      if @pose.station == plan.value.last_station() { visit.stage = :done }
+    }
+  }
 }

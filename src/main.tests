@@ -1,6 +1,6 @@
 // These tests run the real main on a simulated network and clock.
 import tasks
-import server/scenarios { checkpoint, close, send_sigterm, write_bytes }
+import server/scenarios { checkpoint, close, send_sigterm, wait, write_bytes }
 import ./fleet
 
 const describe_van = "vehicle van-7\n{fleet.van}\nend\n"
@@ -85,5 +85,38 @@ test "a map shows the outline, and all of it is missed before a wash" with scena
     expect send("a", "map left\n") == "map left 3 3\n..X\nXXX\n..X\nok\n"
     expect send("a", "map top\n") == "map top 3 4\n..X\nXXX\nXXX\n..X\nok\n"
     expect send("a", "poll\n").ends_with("cells brushed 0 jetted 0 missed 42\nok\n")
+  })
+}
+
+test "a wash goes on after the panel that ordered it has hung up" with scenarios {
+  with_server(() => {
+    expect send("a", "{describe_van}wash\npoll\n").starts_with("ok\nok\nstate scanning\n")
+    close("a")
+
+    wait(58500ms)
+    reply = send("b", "poll\n")
+    expect reply.starts_with("state washing\n")
+    expect reply.contains("\narch 3500\n") and reply.contains("\nbrush right 2 1610")
+
+    wait(23s)
+    expect send("b", "poll\n").starts_with("state done\n")
+  })
+}
+
+test "--speed shortens a wash" with scenarios {
+  scenarios.run(main, settings: ["--listen", "127.0.0.1:8090", "--speed", "10"], () => {
+    _ = send("a", "{describe_van}wash\n")
+    wait(7500ms)
+    expect send("a", "poll\n").starts_with("state washing\n")
+    wait(1s)
+    expect send("a", "poll\n").starts_with("state done\n")
+  })
+}
+
+test "of several panels that order a wash at once, one starts it" with scenarios {
+  with_server(() => {
+    _ = send("a", describe_van)
+    replies = simulate(only: [], () => tasks.map_index(3, i => send("panel-{i}", "wash\n")))
+    expect replies.sorted() == ["error busy\n", "error busy\n", "ok\n"]
   })
 }

@@ -3,11 +3,19 @@ import ./arch
 import ./gantry { Gantry, Refusal }
 import ./surface { Face }
 
-pub fn poll(gantry: Gantry) -> Text {
-  var lines = match gantry.visit {
-    some(visit) => "state parked\nvehicle {visit.vehicle.name}\n"
-    none => "state empty\n"
+fn state_name(gantry: Gantry) -> Text {
+  visit = gantry.visit else return "empty"
+  match visit.stage {
+    :parked => "parked"
+    :scanning_out(_) | :scanning_back(_) => "scanning"
+    :washing(_) => "washing"
+    :done => "done"
   }
+}
+
+pub fn poll(gantry: Gantry) -> Text {
+  var lines = "state {state_name(gantry)}\n"
+  if gantry.visit is some(visit) { lines.add("vehicle {visit.vehicle.name}\n") }
 
   lines.add("arch {arch.x_of(gantry.pose.station)}\n")
   for brush, extension in gantry.pose.extensions {

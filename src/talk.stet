@@ -10,6 +10,7 @@ import ./surface { Face }
 import ./vehicle { BadDescription }
 
 const max_line_size = 1024
+const tick_length = 500ms
 
 pub shared port Bay = SharedState<Gantry>
 
@@ -21,11 +22,23 @@ pub const options: listener.Options = listener.Options {
   limits: tasks.Limits { cpu: :per_slice(10s), memory: 32 << 20 },
 }
 
-type Command = vehicle(name: Text) | leave | poll | map(Face)
+pub type Speed = Int where 1 <= it <= 1000
+
+// How the gantry's ticks follow the real clock.
+pub data Pace { start: MonotonicTime, speed: Speed }
+
+// Nothing runs between requests. Each one first brings the gantry up to the present.
+fn catch_up(pace: Pace) {
+  now = (Clock.monotonic() - pace.start).ms() * pace.speed / tick_length.ms()
+  shared_state.change(Bay, (gantry, _) => gantry.advance_to(now))
+}
+
+type Command = vehicle(name: Text) | wash | leave | poll | map(Face)
 
 fn parse_command(line: Str) -> Command? {
   match line.words().list() {
     ["vehicle", name] => :vehicle(name)
+    ["wash"] => :wash
     ["leave"] => :leave
     ["poll"] => :poll
     ["map", face] => :map(try Face.from_name(face))
@@ -33,7 +46,7 @@ fn parse_command(line: Str) -> Command? {
   }
 }
 
-pub fn handle_connection(edit connection: listener.Connection) {
+pub fn handle_connection(edit connection: listener.Connection, pace: Pace) {
   loop {
     connection.mark_idle()  // A shutdown doesn't wait for a connection that is between requests.
     line = connection.read_line(max_line_size).utf8_lossy()
@@ -41,6 +54,7 @@ pub fn handle_connection(edit connection: listener.Connection) {
     // A bad line closes the connection, since the client may be speaking some other protocol.
     command = parse_command(line) else return connection.send("error bad_command\n")
     description = if command is :vehicle(_) { read_description(edit connection) } else { [] }
+    catch_up(pace)
     connection.send(reply_to(command, description))
   }
 }
@@ -74,6 +88,7 @@ fn run_command(command: Command, description: [Text]) -> Text {
       arrival = Frozen.of(vehicle.parse(name, description))
       shared_state.change(Bay, (gantry, _) => gantry.admit(arrival))
     }
+    :wash => shared_state.change(Bay, (gantry, _) => gantry.order_wash())
     :leave => shared_state.change(Bay, (gantry, _) => gantry.release())
     :poll => return shared_state.read(Bay, gantry => report.poll(gantry))
     :map(face) => return shared_state.read(Bay, gantry => report.map(gantry, face))
