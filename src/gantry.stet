@@ -3,6 +3,7 @@
 import ./arch { Pose, Position }
 import ./coverage { Coverage }
 import ./plan { Plan }
+import ./pressure
 import ./surface
 import ./vehicle { Vehicle }
 
@@ -43,6 +44,11 @@ pub type Gantry {
 pub fn Gantry.new() -> Gantry { Gantry {} }
 
 fn Gantry.is_moving(self) -> Bool { @visit is some(visit) and visit.stage.is_under_way() }
+
+pub fn Gantry.pressure_on(self, brush: arch.Brush) -> Int {
+  visit = @visit else return 0
+  pressure.on_brush(brush, @pose, visit.vehicle.body, visit.position)
+}
 
 pub fn Gantry.admit(edit self, take vehicle: Frozen<Vehicle>) {
   if @visit is not none { fail Refusal.occupied }

@@ -17,8 +17,8 @@ fn send(connection: Str, text: Str) -> Text {
 test "an empty bay has the arch at home and every brush retracted" with scenarios {
   with_server(() => {
     reply = send("panel", "poll\r\n")
-    expect reply.starts_with("state empty\narch -3500\nbrush left 0 0\n")
-    expect reply.ends_with("brush top 5 0\nok\n")
+    expect reply.starts_with("state empty\narch -3500\nbrush left 0 0 0\n")
+    expect reply.ends_with("brush top 5 0 0\nok\n")
     expect reply.count("brush ") == 24
   })
 }
@@ -96,7 +96,7 @@ test "a wash goes on after the panel that ordered it has hung up" with scenarios
     wait(58500ms)
     reply = send("b", "poll\n")
     expect reply.starts_with("state washing\n")
-    expect reply.contains("\narch 3500\n") and reply.contains("\nbrush right 2 1610")
+    expect reply.contains("\narch 3500\n") and reply.contains("\nbrush right 2 1610 3000")
 
     wait(23s)
     expect send("b", "poll\n").starts_with("state done\n")

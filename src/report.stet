@@ -1,5 +1,5 @@
 // Writes the lines of data that come before a reply's `ok`.
-import ./arch
+import ./arch { Brush }
 import ./gantry { Gantry, Refusal }
 import ./surface { Face }
 
@@ -18,9 +18,7 @@ pub fn poll(gantry: Gantry) -> Text {
   if gantry.visit is some(visit) { lines.add("vehicle {visit.vehicle.name}\n") }
 
   lines.add("arch {arch.x_of(gantry.pose.station)}\n")
-  for brush, extension in gantry.pose.extensions {
-    lines.add("brush {arch.bank_of(brush).name} {arch.slot_of(brush)} {extension}\n")
-  }
+  for brush in 0..arch.brush_count { lines.add(brush_line(gantry, brush)) }
 
   if gantry.visit is some(visit) {
     tally = visit.coverage.tally()
@@ -28,6 +26,11 @@ pub fn poll(gantry: Gantry) -> Text {
   }
 
   lines
+}
+
+fn brush_line(gantry: Gantry, brush: Brush) -> Text {
+  name = "{arch.bank_of(brush).name} {arch.slot_of(brush)}"
+  "brush {name} {gantry.pose.extensions[brush]} {gantry.pressure_on(brush)}\n"
 }
 
 // Draws one face's grid, with its highest row first and a dot where there is no surface.

@@ -1,0 +1,19 @@
+// What each brush's pressure sensor reads.
+import ./arch { Brush, Pose, Position }
+import ./geometry { Block }
+
+const pascals_per_millimeter = 50
+
+// Returns the contact pressure in pascals, where the body presses the bristles in farthest.
+pub fn on_brush(brush: Brush, pose: Pose, body: [Block], position: Position) -> Int {
+  brush_block = pose.block_of(brush, position)
+  var squeeze = 0
+  for block in body {
+    if brush_block.overlaps(block) {
+      gap = arch.gap_to(brush, position, block) else panic("a block that it touches is in its line")
+      squeeze = max(squeeze, pose.extensions[brush] - gap)
+    }
+  }
+
+  squeeze * pascals_per_millimeter
+}
