@@ -15,6 +15,7 @@ const brush_radius = 100
 const top_bank_edge = -1500
 pub const brush_speed = 200  // in a tick
 pub const max_squeeze = 60   // how far the bristles may be pressed in
+pub const jet_range = 1500   // Each brush carries a jet, which reaches this far beyond it.
 
 // A place on the rail, counted from the arch's home.
 pub type Station = Int where 0 <= it <= rail_end
@@ -63,6 +64,15 @@ pub fn Pose.is_retracted(self) -> Bool { @extensions.all(extension => extension 
 pub fn Pose.block_of(self, brush: Brush, position: Position) -> Block {
   brush_block(brush, @station, @extensions[brush], position)
 }
+
+// The stretch of a vehicle that lies between the arch's brushes.
+pub fn Pose.stretch(self, position: Position) -> Span {
+  Span(Bank.top.offset, 0).grown(brush_radius).shifted(x_of(@station) - position.x)
+}
+
+// Which brushes have their jets on.
+pub type Jets = [Bool; brush_count]
+pub const jets_off: Jets = [false; brush_count]
 
 // The space that a brush and its arm take up, in the frame of a vehicle that stands at `position`.
 pub fn brush_block(brush: Brush, station: Station, extension: Int, position: Position) -> Block {

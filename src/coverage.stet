@@ -1,5 +1,8 @@
 // What has been done to each of a vehicle's surface cells.
+import ./arch { Bank, Brush, Jets, Pose, Position }
 import ./surface { Cell }
+
+const every_brush: List<Brush> = List.filled_by(arch.brush_count, brush => brush)
 
 // A cell is missed until something washes it.
 pub table Mark | symbol: u8 {
@@ -14,6 +17,50 @@ pub type Coverage { pub readonly cells: Frozen<List<Cell>>, pub readonly marks: 
 
 pub fn Coverage.new(take cells: Frozen<List<Cell>>) -> Coverage {
   Coverage { marks: List.filled(cells.value.size, Mark.missed), cells }
+}
+
+// Marks what the brushes touch in this pose, and jets what they've passed without touching. Returns
+// the jets that were used.
+pub fn Coverage.wash(edit self, pose: Pose, position: Position) -> Jets {
+  var jets = arch.jets_off
+  stretch = pose.stretch(position)
+  for index, cell in @cells.value {
+    if not stretch.has(cell.center.x) or @marks[index] is :brushed { continue }
+
+    if every_brush.any(brush => touches(brush, pose, position, cell)) {
+      @marks[index] = :brushed
+    } else if every_brush.first_where(brush => can_jet(brush, pose, position, cell))
+        is some(brush) {
+      @marks[index] = :jetted
+      jets[brush] = true
+    }
+  }
+
+  jets
+}
+
+// No brush faces the front or the rear, so each side's jets wash their own half of those.
+fn bank_for(cell: Cell) -> Bank {
+  match cell.face {
+    :left => :left
+    :right => :right
+    :top => :top
+    :front | :rear => if cell.center.y < 0 { :left } else { :right }
+  }
+}
+
+fn touches(brush: Brush, pose: Pose, position: Position, cell: Cell) -> Bool {
+  cell.face is :left | :right | :top
+    and arch.bank_of(brush) == bank_for(cell)
+    and pose.block_of(brush, position).has(cell.center)
+}
+
+// A jet covers its brush's trailing half, where the brush has had its last chance at a cell.
+fn can_jet(brush: Brush, pose: Pose, position: Position, cell: Cell) -> Bool {
+  if cell.is_shielded or arch.bank_of(brush) != bank_for(cell) { return false }
+
+  spray = arch.brush_block(brush, pose.station, pose.extensions[brush] + arch.jet_range, position)
+  spray.has(cell.center) and cell.center.x < spray.x.low + arch.station_spacing
 }
 
 pub data Tally { brushed: Int, jetted: Int, missed: Int }

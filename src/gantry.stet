@@ -1,6 +1,6 @@
 // The wash bay's state, and the rules for changing it. Nothing here uses a port: time is a count of
 // ticks, which the caller supplies.
-import ./arch { Pose, Position }
+import ./arch { Jets, Pose, Position }
 import ./coverage { Coverage }
 import ./plan { Plan }
 import ./pressure
@@ -38,6 +38,7 @@ pub data Visit {
 pub type Gantry {
   pub readonly ticks: Int = 0,
   pub readonly pose: Pose = Pose {},
+  pub readonly jets: Jets = arch.jets_off,
   pub readonly visit: Visit? = none,
 }
 
@@ -64,6 +65,7 @@ pub fn Gantry.release(edit self) {
 pub fn Gantry.order_wash(edit self) {
   edit visit = @visit else fail Refusal.no_vehicle
   if visit.stage.is_under_way() { fail Refusal.busy }
+  visit.coverage = Coverage(visit.coverage.cells)
   visit.stage = :scanning_out(Frozen.of(Plan(visit.vehicle.value, visit.position)))
 }
 
@@ -92,6 +94,7 @@ fn Gantry.tick(edit self) {
     }
     :washing(plan) => {
       @pose = plan.poses[@pose.station + 1]
+      @jets = visit.coverage.wash(@pose, visit.position)
       if @pose.station == plan.value.last_station() { visit.stage = :done }
     }
   }

@@ -14,6 +14,8 @@ pub fn Span.shifted(self, distance: Int) -> Span { Span(@low + distance, @high +
 
 pub fn Span.grown(self, margin: Int) -> Span { Span(@low - margin, @high + margin) }
 
+pub fn Span.has(self, at: Int) -> Bool { @low <= at < @high }
+
 pub fn Span.overlaps(self, other: Span) -> Bool { @low < other.high and other.low < @high }
 
 pub fn Span.encloses(self, other: Span) -> Bool { @low <= other.low and other.high <= @high }
@@ -24,6 +26,10 @@ pub data Block { x: Span, y: Span, z: Span }
 
 pub fn Block.grown(self, margin: Int) -> Block {
   Block { x: @x.grown(margin), y: @y.grown(margin), z: @z.grown(margin) }
+}
+
+pub fn Block.has(self, point: Point) -> Bool {
+  @x.has(point.x) and @y.has(point.y) and @z.has(point.z)
 }
 
 pub fn Block.overlaps(self, other: Block) -> Bool {

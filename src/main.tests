@@ -17,8 +17,8 @@ fn send(connection: Str, text: Str) -> Text {
 test "an empty bay has the arch at home and every brush retracted" with scenarios {
   with_server(() => {
     reply = send("panel", "poll\r\n")
-    expect reply.starts_with("state empty\narch -3500\nbrush left 0 0 0\n")
-    expect reply.ends_with("brush top 5 0 0\nok\n")
+    expect reply.starts_with("state empty\narch -3500\nbrush left 0 0 0 off\n")
+    expect reply.ends_with("brush top 5 0 0 off\nok\n")
     expect reply.count("brush ") == 24
   })
 }
@@ -96,7 +96,7 @@ test "a wash goes on after the panel that ordered it has hung up" with scenarios
     wait(58500ms)
     reply = send("b", "poll\n")
     expect reply.starts_with("state washing\n")
-    expect reply.contains("\narch 3500\n") and reply.contains("\nbrush right 2 1610 3000")
+    expect reply.contains("\narch 3500\n") and reply.contains("\nbrush right 2 1610 3000 off\n")
 
     wait(23s)
     expect send("b", "poll\n").starts_with("state done\n")
@@ -118,5 +118,19 @@ test "of several panels that order a wash at once, one starts it" with scenarios
     _ = send("a", describe_van)
     replies = simulate(only: [], () => tasks.map_index(3, i => send("panel-{i}", "wash\n")))
     expect replies.sorted() == ["error busy\n", "error busy\n", "ok\n"]
+  })
+}
+
+test "a jet stands in for the brush at a mirror, and a new wash starts a new map" with scenarios {
+  with_server(() => {
+    _ = send("a", "{describe_van}wash\n")
+    wait(47500ms)
+    expect send("a", "poll\n").contains("\nbrush left 2 1150 0 on\n")
+
+    wait(40s)
+    rows = send("a", "map left\n")
+    expect rows.lines()[6] == "..........~X~~~~~#################################"
+
+    expect send("a", "wash\npoll\n").ends_with("cells brushed 0 jetted 0 missed 3106\nok\n")
   })
 }

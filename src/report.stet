@@ -30,7 +30,8 @@ pub fn poll(gantry: Gantry) -> Text {
 
 fn brush_line(gantry: Gantry, brush: Brush) -> Text {
   name = "{arch.bank_of(brush).name} {arch.slot_of(brush)}"
-  "brush {name} {gantry.pose.extensions[brush]} {gantry.pressure_on(brush)}\n"
+  jet = if gantry.jets[brush] { "on" } else { "off" }
+  "brush {name} {gantry.pose.extensions[brush]} {gantry.pressure_on(brush)} {jet}\n"
 }
 
 // Draws one face's grid, with its highest row first and a dot where there is no surface.

@@ -1,4 +1,5 @@
 // Traces a vehicle's outline from five directions, into square cells.
+import ./arch
 import ./geometry { Block, Point, Span }
 import ./vehicle { Vehicle }
 
@@ -7,10 +8,15 @@ const cell_size = 100
 pub type Face = left | right | top | front | rear
 
 // A cell is judged at `center`, which is the outermost point of the body in its middle.
-pub data Cell { face: Face, column: Int, row: Int, center: Point }
+pub data Cell { face: Face, column: Int, row: Int, center: Point, is_shielded: Bool }
 
 // A block as it looks from outside one face. Depth grows away from the viewer.
 data View { across: Span, up: Span, depth: Span }
+
+// Whether the block stands straight in front of a point, near enough to be in the way of a jet.
+fn View.shields(self, across: Int, up: Int, depth: Int) -> Bool {
+  @across.has(across) and @up.has(up) and @depth.overlaps(Span(depth - arch.jet_range, depth))
+}
 
 fn Face.view(self, block: Block) -> View {
   match self {
@@ -72,12 +78,14 @@ fn trace_face(vehicle: Vehicle, face: Face) -> List<Cell> {
     }
   }
 
+  fitting_views = vehicle.fittings.map(fitting => face.view(fitting.block))
   var cells = List<Cell>()
   for index, nearest in depths {
     depth = nearest else continue
     (column, row) = (index % columns, index / columns)
-    center = face.point(middle_of(column, window.across), middle_of(row, window.up), depth)
-    cells.push(Cell { face, column, row, center })
+    (across, up) = (middle_of(column, window.across), middle_of(row, window.up))
+    is_shielded = fitting_views.any(view => view.shields(across, up, depth))
+    cells.push(Cell { face, column, row, center: face.point(across, up, depth), is_shielded })
   }
 
   cells

@@ -1,0 +1,72 @@
+import ./fleet { Parking, Sketch }
+import ./geometry { Point }
+import ./plan { Plan }
+import ./pressure
+import ./vehicle { Vehicle }
+
+fn washed(vehicle: Vehicle, position: Position = Position {}) -> Coverage {
+  var coverage = Coverage(Frozen.of(surface.trace(vehicle)))
+  for pose in Plan(vehicle, position).poses { _ = coverage.wash(pose, position) }
+
+  coverage
+}
+
+fn Coverage.mark_at(self, face: surface.Face, x: Int, y: Int, z: Int) -> Mark {
+  index = @cells.value.find_where(cell => cell.face == face and cell.center == Point { x, y, z })
+  @marks[index else panic("there is no such cell")]
+}
+
+test "a plain box has its sides and roof brushed, and its ends jetted" (parking: Parking) {
+  coverage = washed(fleet.parse("section 3000 2000:2400"), parking.position())
+  expect coverage.tally() == Tally { brushed: 2 * 600 + 720, jetted: 2 * 480, missed: 0 }
+}
+
+test "jets take over around a fitting, and what it hides is missed" {
+  van = washed(fleet.parse(fleet.van))
+  expect van.mark_at(:left, 1150, -950, 1450) is :missed
+  expect van.mark_at(:left, 1250, -950, 1450) is :jetted
+  expect van.mark_at(:left, 1850, -950, 1450) is :brushed
+  expect van.mark_at(:left, 1150, -950, 950) is :brushed
+  expect van.mark_at(:top, 2550, 50, 1999) is :missed
+  expect van.mark_at(:top, 2550, 150, 1999) is :jetted
+  expect van.mark_at(:top, 2550, 550, 1999) is :brushed
+}
+
+test "the floor of a narrow gap is jetted only if it's within range" {
+  // The brush passes at a height of 2940.
+  (floor, expected) = each((1441, Mark.jetted), (1440, Mark.missed))
+  truck = "section 1000 3000:2000\nsection 100 {floor}:2000\nsection 1000 3000:2000"
+  expect washed(fleet.parse(truck)).mark_at(:top, 1050, 50, floor - 1) == expected
+}
+
+test "the edge of a roof that overhangs the top bank is missed" {
+  coverage = washed(fleet.parse("section 1000 2000:3000"), Position { x: 0, y: 100 })
+  expect coverage.mark_at(:top, 550, 1350, 1999) is :brushed
+  expect coverage.mark_at(:top, 550, 1450, 1999) is :missed
+}
+
+test "a cell's mark changes only as its bank's sensors show contact, or a jet is on" (
+  sketch: Sketch,
+  parking: Parking,
+) {
+  (drawn, position) = (sketch.vehicle(), parking.position())
+  var coverage = Coverage(Frozen.of(surface.trace(drawn)))
+  for pose in Plan(drawn, position).poses {
+    before = copy coverage.marks
+    jets = coverage.wash(pose, position)
+    pressing = List
+      .filled_by(arch.brush_count, brush => brush)
+      .filter(brush => pressure.on_brush(brush, pose, drawn.body, position) > 0)
+
+    for index, mark in coverage.marks {
+      if mark == before[index] { continue }
+      cell = coverage.cells.value[index]
+      expect -300 <= cell.center.x + position.x - arch.x_of(pose.station) < 100
+      match mark {
+        :brushed => expect pressing.any(brush => arch.bank_of(brush).name == cell.face.name)
+        :jetted => expect jets.has(true) and before[index] is :missed
+        :missed => panic("a cell got dirty again")
+      }
+    }
+  }
+}
