@@ -9,7 +9,7 @@ import ./vehicle { Vehicle }
 
 const scan_speed = 5  // stations in a tick
 
-pub type Refusal = no_vehicle | occupied | busy
+pub type Refusal = no_vehicle | occupied | busy | stopped | not_stopped | out_of_bay
 
 // A scan runs out to the far end of the pass and then back home, where washing begins. The plan is
 // made as the scan starts, so that a tick never has that much work to do.
@@ -18,12 +18,13 @@ pub type Stage =
   | scanning_out(Frozen<Plan>)
   | scanning_back(Frozen<Plan>)
   | washing(Frozen<Plan>)
+  | stopped
   | done
 
 pub fn Stage.is_under_way(self) -> Bool {
   match self {
     :scanning_out(_) | :scanning_back(_) | :washing(_) => true
-    :parked | :done => false
+    :parked | :stopped | :done => false
   }
 }
 
@@ -44,7 +45,9 @@ pub type Gantry {
 
 pub fn Gantry.new() -> Gantry { Gantry {} }
 
-fn Gantry.is_moving(self) -> Bool { @visit is some(visit) and visit.stage.is_under_way() }
+fn Gantry.is_under_way(self) -> Bool { @visit is some(visit) and visit.stage.is_under_way() }
+
+fn Gantry.is_moving(self) -> Bool { @is_under_way() or not @pose.is_retracted() }
 
 pub fn Gantry.pressure_on(self, brush: arch.Brush) -> Int {
   visit = @visit else return 0
@@ -64,9 +67,32 @@ pub fn Gantry.release(edit self) {
 
 pub fn Gantry.order_wash(edit self) {
   edit visit = @visit else fail Refusal.no_vehicle
+  if visit.stage is :stopped { fail Refusal.stopped }
   if visit.stage.is_under_way() { fail Refusal.busy }
+  visit.start_scan()
   visit.coverage = Coverage(visit.coverage.cells)
-  visit.stage = :scanning_out(Frozen.of(Plan(visit.vehicle.value, visit.position)))
+}
+
+// Scans a stopped wash's vehicle where it now stands, and then washes it. What was washed before
+// the stop stays on the map.
+pub fn Gantry.rescan(edit self) {
+  edit visit = @visit else fail Refusal.no_vehicle
+  if visit.stage is not :stopped { fail Refusal.not_stopped }
+  if not @pose.is_retracted() { fail Refusal.busy }
+  visit.start_scan()
+}
+
+fn Visit.start_scan(edit self) {
+  if not @position.is_in_bay() { fail Refusal.out_of_bay }
+  @stage = :scanning_out(Frozen.of(Plan(@vehicle.value, @position)))
+}
+
+// Any move stops a scan or a wash, even one that ends where it began.
+pub fn Gantry.move_vehicle(edit self, position: Position) {
+  edit visit = @visit else fail Refusal.no_vehicle
+  if visit.stage.is_under_way() { visit.stage = :stopped }
+  visit.position = position
+  @jets = arch.jets_off
 }
 
 // Runs every tick up to `now`. Those in which nothing moves cost nothing.
@@ -81,6 +107,7 @@ fn Gantry.tick(edit self) {
   edit visit = @visit else return
   match visit.stage {
     :parked | :done => {}
+    :stopped => @pose.retract()
     :scanning_out(plan) => {
       if @pose.station < plan.value.last_station() {
         @pose.station = min(@pose.station + scan_speed, plan.value.last_station())

@@ -1,4 +1,4 @@
-import ./fleet
+import ./fleet { Parking }
 
 fn gantry_with(take vehicle: Vehicle) -> Gantry {
   var gantry = Gantry()
@@ -50,4 +50,126 @@ test "the next scan starts from wherever the last wash left the arch" {
 
   gantry.run_to_rest()
   expect gantry.pose == Pose { station: 115 }
+}
+
+fn half_washed_van() -> Gantry {
+  var gantry = gantry_with(fleet.parse(fleet.van))
+  gantry.order_wash()
+  gantry.run(110)
+  gantry
+}
+
+test "a move halts the arch and the jets at once, and the brushes retract at full speed" {
+  var gantry = half_washed_van()
+  before = copy gantry
+  expect before.jets.has(true) and before.pose.extensions[19] == 3060
+
+  gantry.move_vehicle(each(Position { x: 0, y: 40 }, Position {}))
+  expect gantry.jets == arch.jets_off
+
+  gantry.run(15)
+  expect gantry.pose.extensions[19] == 60
+  expect gantry.rescan() fails :busy
+  expect gantry.release() fails :busy
+
+  gantry.run(each(1, 1_000_000))
+  expect gantry.pose == Pose { station: before.pose.station }
+  expect gantry.order_wash() fails :stopped
+  expect gantry.current().coverage.marks == before.current().coverage.marks
+}
+
+test "a vehicle that moves into a brush shows as too much pressure" {
+  var gantry = half_washed_van()
+  gantry.move_vehicle(Position { x: 0, y: 40 })
+  expect (gantry.pressure_on(2), gantry.pressure_on(11)) == (1000, 5000)
+}
+
+test "a new scan follows the vehicle to where it stands, and keeps the map" {
+  var gantry = half_washed_van()
+  expect gantry.rescan() fails :not_stopped
+  tally = gantry.current().coverage.tally()
+
+  gantry.move_vehicle(Position { x: 0, y: 250 })
+  gantry.run_to_rest()
+  gantry.rescan()
+  expect gantry.current().coverage.tally() == tally
+
+  gantry.run(105)
+  expect (gantry.pose.extensions[2], gantry.pose.extensions[11]) == (1860, 1360)
+
+  gantry.run_to_rest()
+  expect gantry.current().stage is :done and gantry.current().coverage.tally().missed == 10
+}
+
+test "a move during a scan stops the wash too" {
+  var gantry = gantry_with(fleet.parse(fleet.van))
+  gantry.order_wash()
+  gantry.run(each(0, 10, 46))
+  gantry.move_vehicle(Position { x: 1, y: 0 })
+  gantry.run_to_rest()
+  expect gantry.current().stage is :stopped and gantry.current().coverage.tally().brushed == 0
+}
+
+test "a vehicle that is out of the bay isn't scanned" {
+  (x, y) = each((501, 0), (-501, 0), (0, 301), (0, -301), (1_000_000, -1_000_000))
+  var parked = gantry_with(fleet.parse(fleet.van)), stopped = half_washed_van()
+  parked.move_vehicle(Position { x, y })
+  expect parked.order_wash() fails :out_of_bay
+
+  stopped.move_vehicle(Position { x, y })
+  stopped.run_to_rest()
+  expect stopped.rescan() fails :out_of_bay
+}
+
+const sweeper = """
+  section 900 200:0 1900:1400
+  section 1130 200:0 700:1000 1650:1500
+  fitting mirror -200..-100 -950..-700 1200..1500
+  fitting beacon 300..450 200..350 1900..2100
+  fitting hose 1700..2300 -100..100 900..1900
+  """
+
+type Step = wash | scan | move(Parking) | change_vehicle | wait(u8)
+
+fn Gantry.expect_safe_tick(edit self, has_moved: Bool) {
+  before = copy @pose
+  @run(1)
+  visit = @current()
+  for brush, extension in @pose.extensions {
+    if has_moved {
+      expect extension == max(before.extensions[brush] - 200, 0)
+      expect @pose.station == before.station and not @jets[brush]
+    } else {
+      expect (extension - before.extensions[brush]).abs() <= 200 and @pressure_on(brush) <= 3000
+      block = @pose.block_of(brush, visit.position)
+      expect not visit.vehicle.fittings.any(it => it.block.grown(it.kind.clearance).overlaps(block))
+    }
+  }
+}
+
+test "the rules hold at every tick, whatever is ordered" (steps: [Step; 8]) {
+  var gantry = gantry_with(fleet.parse(sweeper)), has_moved = false
+  gantry.order_wash()
+  gantry.run(40)
+  for step in steps {
+    {
+      match step {
+        :wash => gantry.order_wash()
+        :scan => {
+          gantry.rescan()
+          has_moved = false
+        }
+        :move(parking) => {
+          has_moved = has_moved or gantry.is_under_way()
+          gantry.move_vehicle(parking.position())
+        }
+        :change_vehicle => {
+          gantry.release()
+          gantry.admit(Frozen.of(fleet.parse(fleet.van)))
+          has_moved = false
+        }
+        :wait(ticks) => for _ in 0..ticks { gantry.expect_safe_tick(has_moved) }
+      }
+    } catch Refusal(_) {}  // Orders come at random, so many are refused.
+  }
 }

@@ -25,7 +25,11 @@ test "an empty bay has the arch at home and every brush retracted" with scenario
 
 test "a line that isn't a command closes the connection" with scenarios {
   with_server(() => {
-    reply = write_bytes("panel", "{each("wax", "", "poll now")}\npoll\n", 1s)
+    reply = write_bytes(
+      "panel",
+      "{each("wax", "", "poll now", "map under", "move 1", "move 0 1000001")}\npoll\n",
+      1s,
+    )
     expect reply.bytes() == "error bad_command\n"
     expect reply.is_closed()
   })
@@ -132,5 +136,34 @@ test "a jet stands in for the brush at a mirror, and a new wash starts a new map
     expect rows.lines()[6] == "..........~X~~~~~#################################"
 
     expect send("a", "wash\npoll\n").ends_with("cells brushed 0 jetted 0 missed 3106\nok\n")
+  })
+}
+
+test "after a move, only a scan restarts the wash" with scenarios {
+  with_server(() => {
+    _ = send("a", "{describe_van}wash\n")
+    wait(55s)
+    expect send("b", "move 120 -30\npoll\n")
+      .starts_with("ok\nstate retracting\nvehicle van-7 120 -30\n")
+
+    wait(5m)
+    expect send("c", "wash\npoll\n").starts_with("error stopped\nstate stopped\n")
+    expect send("c", "scan\npoll\n").starts_with("ok\nstate scanning\n")
+
+    wait(2m)
+    expect send("d", "poll\n").starts_with("state done\n")
+  })
+}
+
+test "a move that races a wash order never leaves the brushes on the old path" with scenarios {
+  scenarios.run(main, settings: ["--listen", "127.0.0.1:8090", "--speed", "10"], () => {
+    _ = send("a", describe_van)
+    orders = ["wash\n", "move 0 200\n"]
+    _ = simulate(only: [], () => tasks.map_index(2, i => send("panel-{i}", orders[i])))
+
+    wait(5800ms)
+    reply = send("a", "poll\n")
+    extension = if reply.starts_with("state stopped\n") { 0 } else { 1410 }
+    expect reply.contains("\nbrush right 1 {extension} ")
   })
 }

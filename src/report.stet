@@ -9,13 +9,16 @@ fn state_name(gantry: Gantry) -> Text {
     :parked => "parked"
     :scanning_out(_) | :scanning_back(_) => "scanning"
     :washing(_) => "washing"
+    :stopped => if gantry.pose.is_retracted() { "stopped" } else { "retracting" }
     :done => "done"
   }
 }
 
 pub fn poll(gantry: Gantry) -> Text {
   var lines = "state {state_name(gantry)}\n"
-  if gantry.visit is some(visit) { lines.add("vehicle {visit.vehicle.name}\n") }
+  if gantry.visit is some(visit) {
+    lines.add("vehicle {visit.vehicle.name} {visit.position.x} {visit.position.y}\n")
+  }
 
   lines.add("arch {arch.x_of(gantry.pose.station)}\n")
   for brush in 0..arch.brush_count { lines.add(brush_line(gantry, brush)) }

@@ -4,6 +4,7 @@ import net
 import shared_state { SharedState }
 import tasks
 import server/listener
+import ./arch { Offset, Position }
 import ./gantry { Gantry, Refusal }
 import ./report
 import ./surface { Face }
@@ -33,18 +34,22 @@ fn catch_up(pace: Pace) {
   shared_state.change(Bay, (gantry, _) => gantry.advance_to(now))
 }
 
-type Command = vehicle(name: Text) | wash | leave | poll | map(Face)
+type Command = vehicle(name: Text) | wash | move(Position) | scan | leave | poll | map(Face)
 
 fn parse_command(line: Str) -> Command? {
   match line.words().list() {
     ["vehicle", name] => :vehicle(name)
     ["wash"] => :wash
+    ["move", x, y] => :move(Position { x: try parse_offset(x), y: try parse_offset(y) })
+    ["scan"] => :scan
     ["leave"] => :leave
     ["poll"] => :poll
     ["map", face] => :map(try Face.from_name(face))
     else => none
   }
 }
+
+fn parse_offset(word: Str) -> Offset? { Offset.of(try word.to_int()) }
 
 pub fn handle_connection(edit connection: listener.Connection, pace: Pace) {
   loop {
@@ -89,6 +94,8 @@ fn run_command(command: Command, description: [Text]) -> Text {
       shared_state.change(Bay, (gantry, _) => gantry.admit(arrival))
     }
     :wash => shared_state.change(Bay, (gantry, _) => gantry.order_wash())
+    :move(position) => shared_state.change(Bay, (gantry, _) => gantry.move_vehicle(position))
+    :scan => shared_state.change(Bay, (gantry, _) => gantry.rescan())
     :leave => shared_state.change(Bay, (gantry, _) => gantry.release())
     :poll => return shared_state.read(Bay, gantry => report.poll(gantry))
     :map(face) => return shared_state.read(Bay, gantry => report.map(gantry, face))
