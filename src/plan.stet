@@ -2,6 +2,7 @@
 // so a brush has to begin drawing back well before it comes to a mirror or a windscreen.
 import ./arch { Brush, Pose, Position, Station, brush_speed }
 import ./geometry { Block }
+import ./safety { comes_within, is_clear, is_in_reach, is_retracted, is_safe, keeps_speed }
 import ./vehicle { Vehicle }
 
 const run_out = 3000      // How far the arch goes past the tail, so that every brush can retract.
@@ -9,62 +10,122 @@ const unlimited = 10_000  // Farther than any brush can reach.
 
 // The pose to take at each station, from home to the end of the pass.
 pub type Plan { pub readonly poses: List<Pose> }
+  claim 2 <= @poses.size <= arch.rail_end + 1
+  claim every at in 0..@poses.size { @poses[at].station == at }
+  claim every at in 1..@poses.size { keeps_speed(@poses[at - 1], @poses[at]) }
+  claim is_retracted(@poses[0]) and is_retracted(@poses[@poses.size - 1])
+
+pub spec fn Plan.is_safe_for(self, vehicle: Vehicle, position: Position) -> Bool {
+  every pose in @poses { is_safe(pose, vehicle, position) }
+}
 
 pub fn Plan.new(vehicle: Vehicle, position: Position) -> Plan {
   require position.is_in_bay()
+  claim result.is_safe_for(vehicle, position)
 
   end_x = position.x + vehicle.length + run_out
   last: Station = (end_x - arch.home_x).ceil_div(arch.station_spacing)
-  var poses = List.filled_by(last + 1, station => Pose { station })
-  for brush in 0..arch.brush_count {
-    for station, extension in plan_path(vehicle, position, brush, last) {
-      poses[station].extensions[brush] = extension
-    }
-  }
-
-  Plan { poses }
+  paths = List.filled_by(arch.brush_count, brush => plan_path(vehicle, position, brush, last))
+  Plan { poses: List.filled_by(last + 1, station => pose_at(station, paths)) }
 }
 
 pub fn Plan.last_station(self) -> Station { @poses.size - 1 }
 
+fn pose_at(station: Station, paths: [List<Int>]) -> Pose {
+  require paths.size == arch.brush_count and paths.all(path => station < path.size)
+  claim result.station == station
+  claim every brush in 0..arch.brush_count { result.extensions[brush] == paths[brush][station] }
+
+  var pose = Pose { station }
+  for brush, path in paths { pose.extensions[brush] = path[station] }
+
+  pose
+}
+
 // Returns one brush's extension at each station.
 fn plan_path(vehicle: Vehicle, position: Position, brush: Brush, last: Station) -> List<Int> {
-  var limits = List.filled(last + 1, unlimited)
-  for block in vehicle.body {
-    hold_back(edit limits, brush, position, block, arch.max_squeeze)
-  }
+  require position.is_in_bay()
+  claim result.size == last + 1 and result[0] <= 0 and result[last] <= 0
+  claim every at in 0..result.size { is_clear(vehicle, position, brush, at, result[at]) }
+  claim every at in 1..result.size { is_in_reach(result[at - 1], result[at]) }
 
-  wanted = wanted_path(limits, arch.bank_of(brush).stroke)
-  for fitting in vehicle.fittings {
-    hold_back(edit limits, brush, position, fitting.block.grown(fitting.kind.clearance), 0)
-  }
+  clearances = vehicle.fittings.map(fitting => fitting.block.grown(fitting.kind.clearance))
+  to_clearance = free_strokes(clearances, position, brush, last)
+  to_body = free_strokes(vehicle.body, position, brush, last)
+  wanted = wanted_path(to_body, arch.bank_of(brush).stroke)
 
-  for station in 0..limits.size { limits[station] = min(limits[station], wanted[station]) }
+  var limits = List.filled_by(last + 1, at => {
+    min(wanted[at], min(to_body[at] + arch.max_squeeze, to_clearance[at]))
+  })
 
   limits[0] = 0
   limits[last] = 0
+  prove every index, fitting in vehicle.fittings {
+    every at in 0..limits.size {
+      not comes_within(0, clearances[index], position, brush, at, to_clearance[at])
+        and not comes_within(
+          safety.clearance(fitting.kind),
+          fitting.block,
+          position,
+          brush,
+          at,
+          to_clearance[at],
+        )
+    }
+  }
+
+  prove every at in 0..limits.size { is_clear(vehicle, position, brush, at, 0) }
+  prove every at in 0..limits.size { is_clear(vehicle, position, brush, at, limits[at]) }
   farthest_path(limits)
 }
 
-// Lowers the limits so that the brush goes no more than `squeeze` into the block.
-fn hold_back(edit limits: List<Int>, brush: Brush, position: Position, block: Block, squeeze: Int) {
+// Returns how far the brush can extend at each station before it meets one of the blocks.
+fn free_strokes(blocks: [Block], position: Position, brush: Brush, last: Station) -> List<Int> {
+  claim result.size == last + 1
+  claim every block in blocks {
+    every at in 0..result.size { not comes_within(0, block, position, brush, at, result[at]) }
+  }
+
+  var strokes = List.filled(last + 1, unlimited)
+  for index, block in blocks {
+    invariant strokes.size == last + 1
+    invariant every done in blocks[..index] {
+      every at in 0..strokes.size { not comes_within(0, done, position, brush, at, strokes[at]) }
+    }
+
+    stop_short(edit strokes, block, position, brush)
+  }
+
+  strokes
+}
+
+fn stop_short(edit strokes: List<Int>, block: Block, position: Position, brush: Brush) {
+  claim strokes.size == (old strokes).size
+  claim every at in 0..strokes.size { strokes[at] <= (old strokes)[at] }
+  claim every at in 0..strokes.size { not comes_within(0, block, position, brush, at, strokes[at]) }
+
   gap = arch.gap_to(brush, position, block) else return
   near = arch.stations_near(brush, position, block)
-  for station in max(near.low, 0)..min(near.high, limits.size) {
-    limits[station] = min(limits[station], gap + squeeze)
+  for station in max(near.low, 0)..min(near.high, strokes.size) {
+    strokes[station] = min(strokes[station], gap)
   }
 }
 
-// Returns the path that meets the body wherever there is some, and otherwise stays as far back as
-// the brush's speed allows. That is `farthest_path` upside down.
-fn wanted_path(body_limits: [Int], stroke: Int) -> List<Int> {
-  targets = body_limits.map(limit => if limit == unlimited { 0 } else { min(limit, stroke) })
+// Returns the path that presses on the body wherever there is some, and otherwise stays as far back
+// as the brush's speed allows. That is `farthest_path` upside down.
+fn wanted_path(to_body: [Int], stroke: Int) -> List<Int> {
+  targets =
+    to_body.map(gap => if gap == unlimited { 0 } else { min(gap + arch.max_squeeze, stroke) })
   farthest_path(targets.map(target => -target)).map(extension => -extension)
 }
 
 // Returns the path that is farthest out at every station, of all those that keep to the limits and
 // to the brush's speed.
 fn farthest_path(limits: [Int]) -> List<Int> {
+  claim result.size == limits.size
+  claim every at in 0..result.size { result[at] <= limits[at] }
+  claim every at in 1..result.size { is_in_reach(result[at - 1], result[at]) }
+
   var path = copy limits
   for at in 1..path.size { path[at] = min(path[at], path[at - 1] + brush_speed) }
   for at in reverse 1..path.size { path[at - 1] = min(path[at - 1], path[at] + brush_speed) }

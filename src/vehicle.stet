@@ -28,6 +28,9 @@ pub type Vehicle {
   pub readonly fittings: List<Fitting> = [],
   section_count: Int = 0,
 }
+  claim 0 <= @length <= body_space.x.high
+  claim every block in @body { body_space.encloses(block) }
+  claim every fitting in @fittings { fitting_space.encloses(fitting.block) }
 
 pub table Problem | message: Str {
   name            | "a name is 1 to 64 letters, digits, hyphens or underscores"

@@ -1,0 +1,79 @@
+// The terms that the safety claims use. They describe the machine a second time, in the bay's frame
+// and with README.md's own numbers, so that a slip in the planner's geometry can't hide here too.
+import ./arch { Pose, Position }
+import ./geometry { Block }
+import ./vehicle { FittingKind, Vehicle }
+
+pub spec fn clearance(kind: FittingKind) -> Int {
+  match kind {
+    :mirror => 150
+    :beacon => 100
+    :hose => 300
+  }
+}
+
+// Whether a brush or its arm comes within `margin` of the block, anywhere from the station before
+// this one to the station after it. A brush that's between two stations is no farther out than it
+// is at one of them, so that covers its whole path.
+pub spec fn comes_within(
+  margin: Int,
+  block: Block,
+  position: Position,
+  brush: Int,
+  station: Int,
+  extension: Int,
+) -> Bool {
+  front = block.x.low + position.x - margin
+  back = block.x.high + position.x + margin
+  left = block.y.low + position.y - margin
+  right = block.y.high + position.y + margin
+  bottom = block.z.low - margin
+  top = block.z.high + margin
+
+  axis = 100 * station - if brush < 18 { 3500 } else { 3700 }
+  if back <= axis - 200 or axis + 200 <= front { return false }
+
+  if brush < 9 {
+    bottom < 500 * (brush + 1) and 500 * brush < top and left < extension - 2500
+  } else if brush < 18 {
+    bottom < 500 * (brush - 8) and 500 * (brush - 9) < top and 2500 - extension < right
+  } else {
+    left < 500 * (brush - 20) and 500 * (brush - 21) < right and 5000 - extension < top
+  }
+}
+
+// The brush is outside every clearance, and no more than its bristles are pressed into the body.
+pub spec fn is_clear(
+  vehicle: Vehicle,
+  position: Position,
+  brush: Int,
+  station: Int,
+  extension: Int,
+) -> Bool {
+  spares_fittings = every fitting in vehicle.fittings {
+    not comes_within(clearance(fitting.kind), fitting.block, position, brush, station, extension)
+  }
+
+  spares_body = every block in vehicle.body {
+    not comes_within(0, block, position, brush, station, extension - 60)
+  }
+
+  spares_fittings and spares_body
+}
+
+pub spec fn is_safe(pose: Pose, vehicle: Vehicle, position: Position) -> Bool {
+  every brush in 0..24 {
+    is_clear(vehicle, position, brush, pose.station, pose.extensions[brush])
+  }
+}
+
+pub spec fn is_in_reach(from: Int, to: Int) -> Bool { -200 <= to - from <= 200 }
+
+// Every brush can get from one pose to the other in a tick.
+pub spec fn keeps_speed(from: Pose, to: Pose) -> Bool {
+  every brush in 0..24 { is_in_reach(from.extensions[brush], to.extensions[brush]) }
+}
+
+pub spec fn is_retracted(pose: Pose) -> Bool {
+  every brush in 0..24 { pose.extensions[brush] == 0 }
+}
