@@ -4,6 +4,7 @@ import ./arch { Jets, Pose, Position }
 import ./coverage { Coverage }
 import ./plan { Plan }
 import ./pressure
+import ./safety { is_retracted, is_safe, keeps_speed }
 import ./surface
 import ./vehicle { Vehicle }
 
@@ -42,6 +43,38 @@ pub type Gantry {
   pub readonly jets: Jets = arch.jets_off,
   pub readonly visit: Visit? = none,
 }
+  // Brushes are out only along a plan for where the vehicle stands, or while they retract.
+  claim if @visit is some(visit) { visit.allows(@pose) } else { is_retracted(@pose) }
+
+  // No brush is in a clearance or pressed too far into the body, during a scan or a wash.
+  claim if @visit is some(visit) and visit.stage.is_under_way() {
+    is_safe(@pose, visit.vehicle.value, visit.position)
+  }
+
+  // Only time moves the machine.
+  claim every method except [tick, advance_to] { @pose == old @pose }
+
+  // A stopped wash stays stopped until a new scan, or until the vehicle leaves.
+  claim every method except [rescan, release] {
+    if (old self).is_stopped() { @is_stopped() and @pose.station == old @pose.station }
+  }
+
+spec fn Visit.allows(self, pose: Pose) -> Bool {
+  match @stage {
+    :parked | :done => is_retracted(pose)
+    :scanning_out(plan) | :scanning_back(plan) => @suits(plan.value) and is_retracted(pose)
+    :washing(plan) => {
+      @suits(plan.value) and pose.station + 1 < plan.poses.size and pose == plan.poses[pose.station]
+    }
+    :stopped => true
+  }
+}
+
+spec fn Visit.suits(self, plan: Plan) -> Bool {
+  @position.is_in_bay() and plan.is_safe_for(@vehicle.value, @position)
+}
+
+pub spec fn Gantry.is_stopped(self) -> Bool { @visit is some(visit) and visit.stage is :stopped }
 
 pub fn Gantry.new() -> Gantry { Gantry {} }
 
@@ -50,6 +83,8 @@ fn Gantry.is_under_way(self) -> Bool { @visit is some(visit) and visit.stage.is_
 fn Gantry.is_moving(self) -> Bool { @is_under_way() or not @pose.is_retracted() }
 
 pub fn Gantry.pressure_on(self, brush: arch.Brush) -> Int {
+  claim if @is_under_way() { 0 <= result <= 3000 }
+
   visit = @visit else return 0
   pressure.on_brush(brush, @pose, visit.vehicle.body, visit.position)
 }
@@ -60,6 +95,8 @@ pub fn Gantry.admit(edit self, take vehicle: Frozen<Vehicle>) {
 }
 
 pub fn Gantry.release(edit self) {
+  claim if succeeds { @visit is none } else { identical(self, old self) }
+
   if @visit is none { fail Refusal.no_vehicle }
   if @is_moving() { fail Refusal.busy }
   @visit = none
@@ -76,6 +113,9 @@ pub fn Gantry.order_wash(edit self) {
 // Scans a stopped wash's vehicle where it now stands, and then washes it. What was washed before
 // the stop stays on the map.
 pub fn Gantry.rescan(edit self) {
+  claim if succeeds { @visit is some(visit) and visit.stage is :scanning_out(_) }
+  claim if fails { identical(self, old self) }
+
   edit visit = @visit else fail Refusal.no_vehicle
   if visit.stage is not :stopped { fail Refusal.not_stopped }
   if not @pose.is_retracted() { fail Refusal.busy }
@@ -89,6 +129,8 @@ fn Visit.start_scan(edit self) {
 
 // Any move stops a scan or a wash, even one that ends where it began.
 pub fn Gantry.move_vehicle(edit self, position: Position) {
+  claim if (old self).is_under_way() { succeeds and @is_stopped() and @jets == arch.jets_off }
+
   edit visit = @visit else fail Refusal.no_vehicle
   if visit.stage.is_under_way() { visit.stage = :stopped }
   visit.position = position
@@ -103,6 +145,13 @@ pub fn Gantry.advance_to(edit self, now: Int) {
 }
 
 fn Gantry.tick(edit self) {
+  claim keeps_speed(old @pose, @pose)
+  claim if (old self).is_stopped() {
+    every brush in 0..24 {
+      @pose.extensions[brush] == max((old @pose).extensions[brush] - 200, 0)
+    }
+  }
+
   @ticks += 1
   edit visit = @visit else return
   match visit.stage {

@@ -1,11 +1,18 @@
 // What each brush's pressure sensor reads.
 import ./arch { Brush, Pose, Position }
 import ./geometry { Block }
+import ./safety { comes_within }
 
 const pascals_per_millimeter = 50
 
 // Returns the contact pressure in pascals, where the body presses the bristles in farthest.
 pub fn on_brush(brush: Brush, pose: Pose, body: [Block], position: Position) -> Int {
+  spec only_bristles_touch = every block in body {
+    not comes_within(0, block, position, brush, pose.station, pose.extensions[brush] - 60)
+  }
+
+  claim if only_bristles_touch { 0 <= result <= 3000 }
+
   brush_block = pose.block_of(brush, position)
   var squeeze = 0
   for block in body {
