@@ -1,5 +1,6 @@
 // What has been done to each of a vehicle's surface cells.
 import ./arch { Bank, Brush, Jets, Pose, Position }
+import ./safety { is_within }
 import ./surface { Cell }
 
 const every_brush: List<Brush> = List.filled_by(arch.brush_count, brush => brush)
@@ -16,12 +17,31 @@ pub type Coverage { pub readonly cells: Frozen<List<Cell>>, pub readonly marks: 
   claim @marks.size == @cells.value.size
 
 pub fn Coverage.new(take cells: Frozen<List<Cell>>) -> Coverage {
+  claim result.marks.all(mark => mark is :missed)
+
   Coverage { marks: List.filled(cells.value.size, Mark.missed), cells }
+}
+
+spec fn is_earned(mark: Mark, cell: Cell, pose: Pose, position: Position) -> Bool {
+  match mark {
+    :brushed => any brush in 0..24 {
+      is_within(pose.extensions[brush], cell.center, position, brush, pose.station)
+    }
+    :jetted => not cell.is_shielded and any brush in 0..24 {
+      is_within(pose.extensions[brush] + 1500, cell.center, position, brush, pose.station)
+    }
+    :missed => false
+  }
 }
 
 // Marks what the brushes touch in this pose, and jets what they've passed without touching. Returns
 // the jets that were used.
 pub fn Coverage.wash(edit self, pose: Pose, position: Position) -> Jets {
+  claim @cells == old @cells
+  claim every index, mark in @marks {
+    mark == (old @marks)[index] or is_earned(mark, @cells.value[index], pose, position)
+  }
+
   var jets = arch.jets_off
   stretch = pose.stretch(position)
   for index, cell in @cells.value {

@@ -1,7 +1,7 @@
 // The terms that the safety claims use. They describe the machine a second time, in the bay's frame
 // and with README.md's own numbers, so that a slip in the planner's geometry can't hide here too.
 import ./arch { Pose, Position }
-import ./geometry { Block }
+import ./geometry { Block, Point }
 import ./vehicle { FittingKind, Vehicle }
 
 pub spec fn clearance(kind: FittingKind) -> Int {
@@ -10,6 +10,10 @@ pub spec fn clearance(kind: FittingKind) -> Int {
     :beacon => 100
     :hose => 300
   }
+}
+
+spec fn axis_of(brush: Int, station: Int) -> Int {
+  100 * station - if brush < 18 { 3500 } else { 3700 }
 }
 
 // Whether a brush or its arm comes within `margin` of the block, anywhere from the station before
@@ -30,7 +34,7 @@ pub spec fn comes_within(
   bottom = block.z.low - margin
   top = block.z.high + margin
 
-  axis = 100 * station - if brush < 18 { 3500 } else { 3700 }
+  axis = axis_of(brush, station)
   if back <= axis - 200 or axis + 200 <= front { return false }
 
   if brush < 9 {
@@ -39,6 +43,26 @@ pub spec fn comes_within(
     bottom < 500 * (brush - 8) and 500 * (brush - 9) < top and 2500 - extension < right
   } else {
     left < 500 * (brush - 20) and 500 * (brush - 21) < right and 5000 - extension < top
+  }
+}
+
+// Whether a point on the vehicle is in front of a brush's mounting, and within `distance` of it.
+pub spec fn is_within(
+  distance: Int,
+  point: Point,
+  position: Position,
+  brush: Int,
+  station: Int,
+) -> Bool {
+  (x, y, z) = (point.x + position.x, point.y + position.y, point.z)
+  if not (-100 <= x - axis_of(brush, station) < 100) { return false }
+
+  if brush < 9 {
+    0 <= z - 500 * brush < 500 and -2500 <= y < distance - 2500
+  } else if brush < 18 {
+    0 <= z - 500 * (brush - 9) < 500 and 2500 - distance <= y < 2500
+  } else {
+    0 <= y - 500 * (brush - 21) < 500 and 5000 - distance <= z < 5000
   }
 }
 
