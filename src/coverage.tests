@@ -23,26 +23,26 @@ test "a plain box has its sides and roof brushed, and its ends jetted" (parking:
 
 test "jets take over around a fitting, and what it hides is missed" {
   van = washed(fleet.parse(fleet.van))
-  expect van.mark_at(:left, 1150, -950, 1450) is :missed
-  expect van.mark_at(:left, 1250, -950, 1450) is :jetted
-  expect van.mark_at(:left, 1850, -950, 1450) is :brushed
-  expect van.mark_at(:left, 1150, -950, 950) is :brushed
-  expect van.mark_at(:top, 2550, 50, 1999) is :missed
-  expect van.mark_at(:top, 2550, 150, 1999) is :jetted
-  expect van.mark_at(:top, 2550, 550, 1999) is :brushed
+  expect van.mark_at(:left, 1149, -950, 1449) is :missed
+  expect van.mark_at(:left, 1249, -950, 1449) is :jetted
+  expect van.mark_at(:left, 1849, -950, 1449) is :brushed
+  expect van.mark_at(:left, 1149, -950, 949) is :brushed
+  expect van.mark_at(:top, 2549, 49, 1999) is :missed
+  expect van.mark_at(:top, 2549, 149, 1999) is :jetted
+  expect van.mark_at(:top, 2549, 549, 1999) is :brushed
 }
 
 test "the floor of a narrow gap is jetted only if it's within range" {
   // The brush passes at a height of 2940.
   (floor, expected) = each((1441, Mark.jetted), (1440, Mark.missed))
   truck = "section 1000 3000:2000\nsection 100 {floor}:2000\nsection 1000 3000:2000"
-  expect washed(fleet.parse(truck)).mark_at(:top, 1050, 50, floor - 1) == expected
+  expect washed(fleet.parse(truck)).mark_at(:top, 1049, 49, floor - 1) == expected
 }
 
 test "the edge of a roof that overhangs the top bank is missed" {
   coverage = washed(fleet.parse("section 1000 2000:3000"), Position { x: 0, y: 100 })
-  expect coverage.mark_at(:top, 550, 1350, 1999) is :brushed
-  expect coverage.mark_at(:top, 550, 1450, 1999) is :missed
+  expect coverage.mark_at(:top, 549, 1349, 1999) is :brushed
+  expect coverage.mark_at(:top, 549, 1449, 1999) is :missed
 }
 
 test "a cell's mark changes only as its bank's sensors show contact, or a jet is on" (

@@ -135,7 +135,7 @@ test "a jet stands in for the brush at a mirror, and a new wash starts a new map
     rows = send("a", "map left\n")
     expect rows.lines()[6] == "..........~X~~~~~#################################"
 
-    expect send("a", "wash\npoll\n").ends_with("cells brushed 0 jetted 0 missed 3106\nok\n")
+    expect send("a", "wash\npoll\n").ends_with("cells brushed 0 jetted 0 missed 3180\nok\n")
   })
 }
 

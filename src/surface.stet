@@ -91,13 +91,19 @@ fn trace_face(vehicle: Vehicle, face: Face) -> List<Cell> {
   cells
 }
 
-fn middle_of(square: Int, window: Span) -> Int { window.low + square * cell_size + cell_size / 2 }
+// A square's exact middle falls between two millimeters. Taking the one that's nearer to 0 gives
+// the same cells on both sides of the center line.
+fn middle_of(square: Int, window: Span) -> Int {
+  exact = window.low + square * cell_size + cell_size / 2
+  if exact > 0 { exact - 1 } else { exact }
+}
 
 // Returns the numbers of the window's squares whose middles are in `span`.
 fn squares_within(span: Span, window: Span) -> Span {
-  first_middle = middle_of(0, window)
-  Span(
-    (span.low - first_middle).ceil_div(cell_size),
-    (span.high - first_middle).ceil_div(cell_size),
-  )
+  Span(first_square_from(span.low, window), first_square_from(span.high, window))
+}
+
+fn first_square_from(edge: Int, window: Span) -> Int {
+  square = (edge - window.low) / cell_size
+  if middle_of(square, window) < edge { square + 1 } else { square }
 }

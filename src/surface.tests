@@ -4,11 +4,11 @@ test "a van's cells lie on its panels" {
   van = fleet.parse(fleet.van)
   cells = trace(van)
   expect grid_size(van, :left) == (50, 20)
-  expect Face.all.map(face => cells.count(cell => cell.face == face)) == [760, 760, 940, 323, 323]
+  expect Face.all.map(face => cells.count(cell => cell.face == face)) == [760, 760, 980, 340, 340]
 
   // From the front, the bonnet is nearer than the windscreen above it.
-  expect cells.any(cell => cell.face is :front and cell.center == Point { x: 0, y: 50, z: 1050 })
-  expect cells.any(cell => cell.face is :front and cell.center == Point { x: 1000, y: 50, z: 1150 })
+  expect cells.any(cell => cell.face is :front and cell.center == Point { x: 0, y: 49, z: 1049 })
+  expect cells.any(cell => cell.face is :front and cell.center == Point { x: 1000, y: 49, z: 1149 })
 }
 
 // Sends one ray at the body, and returns the first point that it meets.
@@ -41,14 +41,25 @@ fn first_hit(body: [Block], face: Face, a: Int, b: Int) -> Point? {
   }
 }
 
+fn toward_zero(middle: Int) -> Int {
+  if middle > 0 { middle - 1 } else { middle }
+}
+
+test "a body that ends in the middle of a square has the same cells on both sides" {
+  cells = trace(fleet.parse("section 100 100:300")).filter(cell => cell.face is :top)
+  expect cells.map(cell => cell.row) == [0, 1, 2, 3]
+}
+
 test "the cells are just what a ray through each square meets" (sketch: Sketch, face: Face) {
   drawn = sketch.vehicle()
   first_across = if face is :front | :rear { -1450 } else { 50 }
   first_up = if face is :top { -1450 } else { 50 }
   var expected = List<Point>()
   for up in first_up..4500 by 100 {
-    for across in first_across..max(drawn.length, 1500) by 100 {
-      if first_hit(drawn.body, face, across, up) is some(point) { expected.push(point) }
+    for across in first_across..=max(drawn.length, 1500) by 100 {
+      if first_hit(drawn.body, face, toward_zero(across), toward_zero(up)) is some(point) {
+        expected.push(point)
+      }
     }
   }
 
