@@ -4,7 +4,7 @@ import ./arch { Jets, Pose, Position }
 import ./coverage { Coverage }
 import ./plan { Plan }
 import ./pressure
-import ./safety { is_retracted, is_safe, keeps_speed }
+import ./safety { has_retracted, is_retracted, is_safe, keeps_speed }
 import ./surface
 import ./vehicle { Vehicle }
 
@@ -129,6 +129,7 @@ fn Visit.start_scan(edit self) {
 
 // Any move stops a scan or a wash, even one that ends where it began.
 pub fn Gantry.move_vehicle(edit self, position: Position) {
+  claim never panics
   claim if (old self).is_under_way() { succeeds and @is_stopped() and @jets == arch.jets_off }
 
   edit visit = @visit else fail Refusal.no_vehicle
@@ -139,18 +140,25 @@ pub fn Gantry.move_vehicle(edit self, position: Position) {
 
 // Runs every tick up to `now`. Those in which nothing moves cost nothing.
 pub fn Gantry.advance_to(edit self, now: Int) {
-  while @ticks < now and @is_moving() { @tick() }
+  // Every request begins with this, so a panic here would jam the gantry for good.
+  claim never panics
+  claim @ticks == max(old @ticks, now)
+  claim if (old self).is_stopped() { has_retracted(old @pose, @pose, @ticks - old @ticks) }
+
+  while @ticks < now and @is_moving() {
+    invariant if (old self).is_stopped() {
+      @is_stopped() and has_retracted(old @pose, @pose, @ticks - old @ticks)
+    }
+
+    @tick()
+  }
 
   @ticks = max(@ticks, now)
 }
 
 fn Gantry.tick(edit self) {
   claim keeps_speed(old @pose, @pose)
-  claim if (old self).is_stopped() {
-    every brush in 0..24 {
-      @pose.extensions[brush] == max((old @pose).extensions[brush] - 200, 0)
-    }
-  }
+  claim if (old self).is_stopped() { has_retracted(old @pose, @pose, 1) }
 
   @ticks += 1
   edit visit = @visit else return

@@ -101,3 +101,10 @@ pub spec fn keeps_speed(from: Pose, to: Pose) -> Bool {
 pub spec fn is_retracted(pose: Pose) -> Bool {
   every brush in 0..24 { pose.extensions[brush] == 0 }
 }
+
+// Every brush has been drawing back at full speed for this many ticks, or until it was in.
+pub spec fn has_retracted(from: Pose, to: Pose, ticks: Int) -> Bool {
+  every brush in 0..24 {
+    to.extensions[brush] == max(from.extensions[brush] - 200 * ticks, 0)
+  }
+}
