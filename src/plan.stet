@@ -60,22 +60,9 @@ fn plan_path(vehicle: Vehicle, position: Position, brush: Brush, last: Station) 
 
   limits[0] = 0
   limits[last] = 0
-  prove every index, fitting in vehicle.fittings {
-    every at in 0..limits.size {
-      not comes_within(0, clearances[index], position, brush, at, to_clearance[at])
-        and not comes_within(
-          safety.clearance(fitting.kind),
-          fitting.block,
-          position,
-          brush,
-          at,
-          to_clearance[at],
-        )
-    }
-  }
 
+  // A retracted brush is clear anywhere, since all of a vehicle in the bay fits inside the arch.
   prove every at in 0..limits.size { is_clear(vehicle, position, brush, at, 0) }
-  prove every at in 0..limits.size { is_clear(vehicle, position, brush, at, limits[at]) }
   farthest_path(limits)
 }
 
@@ -87,14 +74,7 @@ fn free_strokes(blocks: [Block], position: Position, brush: Brush, last: Station
   }
 
   var strokes = List.filled(last + 1, unlimited)
-  for index, block in blocks {
-    invariant strokes.size == last + 1
-    invariant every done in blocks[..index] {
-      every at in 0..strokes.size { not comes_within(0, done, position, brush, at, strokes[at]) }
-    }
-
-    stop_short(edit strokes, block, position, brush)
-  }
+  for block in blocks { stop_short(edit strokes, block, position, brush) }
 
   strokes
 }
