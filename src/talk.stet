@@ -19,7 +19,8 @@ pub const options: listener.Options = listener.Options {
   shutdown_timeout: 4s,
   files_per_connection: 0,
   request_read_timeout: 60s,
-  memory_per_connection: 512 << 10,  // A description is held until its last line arrives.
+  // A description is held until it ends, and a byte that isn't UTF-8 is kept as three.
+  memory_per_connection: 3 * max_line_size * vehicle.max_description_lines,
   limits: tasks.Limits { cpu: :per_slice(10s), memory: 32 << 20 },
 }
 

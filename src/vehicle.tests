@@ -67,3 +67,20 @@ expect parse("van", ["section 100 100:0"]) fails BadDescription {
   line_number: 3,
   problem: :no_body,
 }
+
+test "any words or numbers are refused, or make a vehicle that fits" (word: Text, n: [Int; 4]) {
+  line = each(
+    word,
+    "section {n[0]} {n[1]}:{n[2]}",
+    "section 100 {word}",
+    "fitting hose {n[0]}..{n[1]} {n[2]}..{n[3]} 0..1",
+    "fitting hose {word} 0..1 0..1",
+  )
+  parsed = parse("van", ["section 100 100:100", line]) catch e {
+    expect e.line_number == 3
+    return
+  }
+
+  expect parsed.length <= 25_000
+    and parsed.body.all(it => it.y.size() <= 3000 and it.z.high <= 4500)
+}

@@ -3,6 +3,7 @@
 import exec
 import net
 import settings
+import tasks
 import unix
 
 // Reads up to the line that ends a reply, which has to be `ok`.
@@ -14,6 +15,58 @@ fn read_reply(client: net.Conn) -> Text {
   }
 
   reply
+}
+
+fn ask(panel: net.Conn, request: Str) -> Text {
+  panel.add("{request}\n")
+  read_reply(panel)
+}
+
+// Has every section, band and fitting that's allowed, with a ripple in its sides.
+fn largest_vehicle() -> Text {
+  var request = "vehicle largest\n"
+  for section in 0..250 {
+    bands = List.filled_by(45, band => "{100 * (band + 1)}:{3000 - (section * 7 + band * 13) % 90}")
+    request.add("section 100 {bands.join(" ")}".pad_end(1024) + "\n")
+  }
+
+  for hose in 0..100 {
+    request.add("fitting hose -1000..26000 1500..1900 {hose * 40}..{hose * 40 + 20}\n")
+  }
+
+  request + "end"
+}
+
+fn poll_until(panel: net.Conn, state: Str) -> Text {
+  for _ in 0..3000 {
+    reply = ask(panel, "poll")
+    if reply.starts_with("state {state}\n") { return reply }
+    _ = tasks.sleep(10ms)
+  }
+
+  panic("the gantry was never {state}")
+}
+
+fn wash_largest_vehicle(port: net.Port) {
+  panel = net.connect("127.0.0.1", port)
+  _ = ask(panel, largest_vehicle())
+  _ = ask(panel, "wash")
+  _ = poll_until(panel, "washing")
+  _ = ask(panel, "move 500 300")
+  _ = poll_until(panel, "stopped")
+  _ = ask(panel, "scan")
+  last_poll = poll_until(panel, "done")
+
+  maps = ["left", "right", "top", "front", "rear"].map(face => ask(panel, "map {face}"))
+  if maps[1].has('#') { panic("the side that is covered in hoses was brushed") }
+  if maps[0].count("#") != 250 * 45 { panic("the bare side wasn't all brushed") }
+
+  whole = maps.join("")
+  (brushed, jetted, missed) = (whole.count("#"), whole.count("~"), whole.count("X"))
+  if brushed + jetted + missed != 2 * 250 * 45 + 250 * 30 + 2 * 30 * 45 { panic("cells are lost") }
+  if not last_poll.contains("cells brushed {brushed} jetted {jetted} missed {missed}\n") {
+    panic("the maps and the poll disagree")
+  }
 }
 
 fn poll_from_many_panels(port: net.Port) {
@@ -28,11 +81,12 @@ fn poll_from_many_panels(port: net.Port) {
 fn main() {
   program = Env.get("PROGRAM") else panic("PROGRAM isn't set")
   port = settings.port("PORT") else panic("PORT isn't set")
-  command = exec.any_program(program, ["--listen", "127.0.0.1:{port}"])
+  command = exec.any_program(program, ["--listen", "127.0.0.1:{port}", "--speed", "25"])
   :started(server) = exec.start(command, exec.Start { output: :pipe, error: :inherit })
     else panic("the server didn't start")
   if Exec.stream(server, :output)?.next() is none { panic("the server didn't start") }
 
+  wash_largest_vehicle(port)
   poll_from_many_panels(port)
 
   // On Windows, :term is a kill.
