@@ -23,6 +23,9 @@ pub type Stage =
   | done
 
 pub fn Stage.is_under_way(self) -> Bool {
+  // The safety claims apply when this is true, so it mustn't leave out a stage.
+  claim result or self is :parked | :stopped | :done
+
   match self {
     :scanning_out(_) | :scanning_back(_) | :washing(_) => true
     :parked | :stopped | :done => false
@@ -131,6 +134,7 @@ fn Visit.start_scan(edit self) {
 pub fn Gantry.move_vehicle(edit self, position: Position) {
   claim never panics
   claim if (old self).is_under_way() { succeeds and @is_stopped() and @jets == arch.jets_off }
+  claim if succeeds { @visit is some(visit) and visit.position == position }
 
   edit visit = @visit else fail Refusal.no_vehicle
   if visit.stage.is_under_way() { visit.stage = :stopped }
@@ -159,6 +163,11 @@ pub fn Gantry.advance_to(edit self, now: Int) {
 fn Gantry.tick(edit self) {
   claim keeps_speed(old @pose, @pose)
   claim if (old self).is_stopped() { has_retracted(old @pose, @pose, 1) }
+  claim @ticks == old @ticks + 1
+
+  // A safe pose is clear for one station either way, so with a brush out the arch goes no farther.
+  claim (is_retracted(old @pose) and is_retracted(@pose))
+    or 0 <= @pose.station - old @pose.station <= 1
 
   @ticks += 1
   edit visit = @visit else return
