@@ -13,3 +13,16 @@
 4. If the vehicle moves, the brushes retract, and the wash stays stopped until a new scan.
 5. Every surface cell is reported as exactly one of brushed, jetted or missed.
 6. The map never calls a cell brushed unless a brush touched it, or jetted unless a jet reached it.
+
+## Other rules
+- A body may be 25,000 long, 3000 wide and 4500 high. A fitting has to lie within x -1000..26000, y -1900..1900 and z 0..4700.
+- A description may have 250 sections of 45 bands, and 100 fittings. A line may have 1024 bytes, and a name 64 letters, digits, hyphens or underscores.
+- One bad line refuses the whole description. Its `vehicle` line is line 1.
+- A vehicle is in the bay within 500 of the mark lengthwise and 300 sideways. `move` takes up to 1,000,000 either way, and anything more is a bad command.
+- Any `move` stops a scan or a wash, even one to where the vehicle already stands. One before a wash is ordered, or after it's done, only changes the position.
+- A cell is judged at its middle. A part of the body that's too thin to cover any cell's middle has no cell, but the brushes still avoid it.
+- No brush faces the front or the rear. The side jets wash those, each its own half.
+- A cell is missed if it's out of every jet's line or range, or a fitting stands straight in front of it within 1500.
+- The arch stays where a wash or a stop left it, and the next scan starts from there.
+- Nothing is saved, so a restart empties the bay.
+- A connection is closed if it's silent for a minute, or takes a minute to send one request. The wash goes on.

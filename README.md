@@ -1,6 +1,92 @@
 # Fleet Wash Gantry
 
-A simulated wash arch, for testing a depot's control panel over TCP.
+A simulated wash arch, for testing a depot's control panel over TCP. You describe a vehicle and order a wash. The arch scans the vehicle, steers 24 brushes around its mirrors, beacons and hoses, and uses water jets where a brush can't go.
 
     stet build
-    tmp/main --listen 127.0.0.1:9000
+    tmp/main --listen 127.0.0.1:9000 --speed 100
+
+`--speed` runs the gantry 1 to 1000 times faster than real time. At the default of 1, this van takes 81 seconds. In another terminal, with bash:
+
+```bash
+exec 3<>/dev/tcp/127.0.0.1/9000
+cat >&3 <<'END'
+vehicle van-7
+section 1000 300:0 1100:1800
+section 4000 300:0 2000:1900
+fitting mirror 1100..1200 -1200..-950 1300..1600
+fitting beacon 2500..2700 -100..100 2000..2200
+end
+wash
+END
+sleep 2
+echo 'map left' >&3
+head -n 15 <&3
+```
+```
+ok
+ok
+map left 50 20
+..........~~~~~~~#################################
+..........~~~~~~~#################################
+..........~~~~~~~#################################
+..........~~~~~~~#################################
+..........~X~~~~~#################################
+..........~X~~~~~#################################
+..........~X~~~~~#################################
+..........~~~~~~~#################################
+..........~~~~~~~#################################
+######~~~~~~~~~~~#################################
+##################################################
+##################################################
+```
+
+`#` is brushed, `~` is jetted, `X` is missed (here, behind the mirror), and `.` has no surface.
+
+## The protocol
+
+Requests are lines of text. A reply is any lines of data, and then `ok` or `error CODE`. There is one bay, which all connections share. Lengths are whole millimeters: x runs back from the vehicle's nose, y to the right of its center line, and z up from the floor.
+
+| Request | What it does | Errors |
+|-|-|-|
+| `vehicle NAME`, a description, `end` | Parks a vehicle on the bay's mark | `bad_vehicle line N: WHY`, `occupied` |
+| `wash` | Scans the vehicle and washes it, with a fresh map | `busy`, `stopped`, `out_of_bay` |
+| `move X Y` | Moves the vehicle to X behind the mark and Y to its right. That stops any scan or wash | |
+| `scan` | Restarts a stopped wash with a new scan, once the brushes are in. The map is kept | `not_stopped`, `busy`, `out_of_bay` |
+| `leave` | Empties the bay, if the machine is at rest | `busy` |
+| `poll` | Reports the state, the brushes and the count of cells | |
+| `map FACE` | Draws the `left`, `right`, `top`, `front` or `rear` | |
+
+In an empty bay, all but `vehicle` and `poll` give `no_vehicle`. After `bad_command`, `too_long` or `server_full`, the connection closes.
+
+**A description** has two kinds of line:
+- `section LENGTH HEIGHT:WIDTH …` adds a row of the grid behind the last one. Each pair gives the body's width up to that height, so `300:0 1100:1800` is open below 300, and 1800 wide from there to 1100.
+- `fitting KIND X..X Y..Y Z..Z` marks a box. Brushes stay 150 from a `mirror`, 100 from a `beacon` and 300 from a `hose`.
+
+**A poll** has these lines. An empty bay has no `vehicle` or `cells`.
+
+    state STATE                            empty, parked, scanning, washing, retracting, stopped or done
+    vehicle NAME X Y                       where it stands
+    arch X                                 measured from the mark
+    brush BANK SLOT EXTENSION PRESSURE JET 24 of these, as in "brush left 2 1610 3000 off"
+    cells brushed N jetted N missed N      a cell is missed until something washes it
+
+**A map** is `map FACE COLUMNS ROWS`, and then a character for each 100 mm square. Both sides and the top have the nose in the first column, and both ends have the vehicle's left there. The first row is the highest, or on the top, the rightmost.
+
+## The machine
+
+- The arch is 5000 wide and 5000 high. Its `left` and `right` banks have 9 brushes each, from the floor up. Its `top` bank has 6, from y = -1500 rightward, and trails the others by 200.
+- A brush is 500 long and 200 thick, and its extension is how far it stands out from the frame. Its bristles may be pressed in by 60, which reads as a pressure of 3000 Pa. Its jet reaches 1500 beyond it.
+- A tick is half a second. In one tick a brush moves at most 200, and the arch moves 100 as it washes or 500 as it scans. A wash runs from x = -3500 to 3000 past the tail.
+
+## What's proved, and what's tested
+
+These are proved of the simulated gantry, for every vehicle that it admits and any order of commands:
+- During a scan or a wash, no brush is inside a fitting's clearance or more than 60 mm into the body, and no pressure reads over 3000 Pa. The clearances hold between ticks too.
+- No brush moves more than 200 mm in a tick, and nothing but a tick moves one.
+- A move during a scan or a wash always stops it. The arch then stands still and every brush retracts at full speed. It stays stopped until a new scan starts or the vehicle leaves. A moving vehicle can still run into a brush that isn't in yet.
+- Every cell has exactly one mark, and the three counts add up to the number of cells.
+- Cells start as missed. Washing marks one as brushed only if a brush is on its middle, and as jetted only if it's in a jet's range.
+
+These are only tested: reading descriptions, finding the cells and those that a fitting hides, that brushes and jets do wash what they can reach, the exact pressure readings, the text of polls and maps, timing, and several panels acting at once.
+
+The ranges of the planner's numbers are checked at run time. If such a check failed, it would end that connection and start no wash.
