@@ -4,7 +4,7 @@ import ./arch { Jets, Pose, Position }
 import ./coverage { Coverage }
 import ./plan { Plan }
 import ./pressure
-import ./safety { has_retracted, is_retracted, is_safe, keeps_speed }
+import ./safety { are_off, has_retracted, is_retracted, is_safe, keeps_speed }
 import ./surface
 import ./vehicle { Vehicle }
 
@@ -62,6 +62,22 @@ pub type Gantry {
     if (old self).is_stopped() { @is_stopped() and @pose.station == old @pose.station }
   }
 
+  // For as long as a wash is stopped, the jets are off and no mark changes. A new scan starts with
+  // the marks that the stop left.
+  claim if @is_stopped() { are_off(@jets) }
+  claim every method except [release] {
+    if (old self).is_stopped() { @keeps_marks(old self) }
+  }
+
+  // The other claims are about the vehicle that was admitted, where the last move put it.
+  claim every method except [release] {
+    if (old @visit) is some(before) { @visit is some(visit) and visit.vehicle == before.vehicle }
+  }
+
+  claim every method except [move_vehicle, release] {
+    if (old @visit) is some(before) { @visit is some(visit) and visit.position == before.position }
+  }
+
 spec fn Visit.allows(self, pose: Pose) -> Bool {
   match @stage {
     :parked | :done => is_retracted(pose)
@@ -79,6 +95,10 @@ spec fn Visit.suits(self, plan: Plan) -> Bool {
 
 pub spec fn Gantry.is_stopped(self) -> Bool { @visit is some(visit) and visit.stage is :stopped }
 
+spec fn Gantry.keeps_marks(self, earlier: Gantry) -> Bool {
+  if earlier.visit is some(before) { @visit is some(visit) and visit.coverage == before.coverage }
+}
+
 pub fn Gantry.new() -> Gantry { Gantry {} }
 
 fn Gantry.is_under_way(self) -> Bool { @visit is some(visit) and visit.stage.is_under_way() }
@@ -93,6 +113,13 @@ pub fn Gantry.pressure_on(self, brush: arch.Brush) -> Int {
 }
 
 pub fn Gantry.admit(edit self, take vehicle: Frozen<Vehicle>) {
+  claim succeeds == (old @visit is none)
+  claim if succeeds {
+    @visit is some(visit)
+      and visit.vehicle == old vehicle
+      and visit.position == Position { x: 0, y: 0 }
+  }
+
   if @visit is not none { fail Refusal.occupied }
   @visit = Visit { coverage: Coverage(Frozen.of(surface.trace(vehicle.value))), vehicle }
 }
@@ -134,6 +161,7 @@ fn Visit.start_scan(edit self) {
 pub fn Gantry.move_vehicle(edit self, position: Position) {
   claim never panics
   claim if (old self).is_under_way() { succeeds and @is_stopped() and @jets == arch.jets_off }
+  claim @keeps_marks(old self)
   claim if succeeds { @visit is some(visit) and visit.position == position }
 
   edit visit = @visit else fail Refusal.no_vehicle

@@ -167,3 +167,25 @@ test "a move that races a wash order never leaves the brushes on the old path" w
     expect reply.contains("\nbrush right 1 {extension} ")
   })
 }
+
+test "a stopped wash keeps its jets off and its maps, whatever is ordered" with scenarios {
+  with_server(() => {
+    _ = send("a", "{describe_van}wash\n")
+    wait(47500ms)
+    every_map = "map left\nmap right\nmap top\nmap front\nmap rear\n"
+
+    // All of these arrive in one tick, so the move has to come after that tick's washing.
+    (running, rest) = send("a", "poll\n{every_map}move 0 40\n").cut_text("ok\n")
+    expect running.contains(" on\n")
+    maps = rest?.strip_suffix("ok\n") else panic("the move was refused")
+
+    for order in ["poll\n", "wash\n", "move 300 -200\n", describe_van, "move 0 0\n"] {
+      _ = send("a", order)
+      expect send("a", "poll\n").count(" off\n") == 24
+      expect send("a", every_map) == maps
+      wait(2s)
+    }
+
+    expect send("a", "scan\n{every_map}") == "ok\n{maps}"
+  })
+}

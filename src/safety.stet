@@ -1,6 +1,6 @@
 // The terms that the safety claims use. They describe the machine a second time, in the bay's frame
 // and with README.md's own numbers, so that a slip in the planner's geometry can't hide here too.
-import ./arch { Pose, Position }
+import ./arch { Jets, Pose, Position }
 import ./geometry { Block, Point }
 import ./vehicle { FittingKind, Vehicle }
 
@@ -107,4 +107,8 @@ pub spec fn has_retracted(from: Pose, to: Pose, ticks: Int) -> Bool {
   every brush in 0..24 {
     to.extensions[brush] == max(from.extensions[brush] - 200 * ticks, 0)
   }
+}
+
+pub spec fn are_off(jets: Jets) -> Bool {
+  every brush in 0..24 { not jets[brush] }
 }
