@@ -1,6 +1,6 @@
 // What has been done to each of a vehicle's surface cells.
 import ./arch { Bank, Brush, Jets, Pose, Position }
-import ./safety { is_within }
+import ./safety { brush_reaches, jet_reaches }
 import ./surface { Cell }
 
 const every_brush: List<Brush> = List.filled_by(arch.brush_count, brush => brush)
@@ -22,29 +22,58 @@ pub fn Coverage.new(take cells: Frozen<List<Cell>>) -> Coverage {
   Coverage { marks: List.filled(cells.value.size, Mark.missed), cells }
 }
 
-spec fn is_earned(mark: Mark, cell: Cell, pose: Pose, position: Position) -> Bool {
-  match mark {
-    :brushed => any brush in 0..24 {
-      is_within(pose.extensions[brush], cell.center, position, brush, pose.station)
-    }
-    :jetted => not cell.is_shielded and any brush in 0..24 {
-      is_within(pose.extensions[brush] + 1500, cell.center, position, brush, pose.station)
-    }
+// A cell's mark stays, or gets better because of what the machine is doing in this pose.
+pub spec fn is_earned(
+  before: Mark,
+  mark: Mark,
+  cell: Cell,
+  pose: Pose,
+  jets: Jets,
+  position: Position,
+) -> Bool {
+  mark == before or match mark {
+    :brushed => any brush in 0..24 { brush_reaches(brush, cell, pose, position) }
+    :jetted => before is :missed
+      and any brush in 0..24 { jets[brush] and jet_reaches(brush, cell, pose, position) }
     :missed => false
   }
+}
+
+pub spec fn Coverage.is_earned_since(
+  self,
+  before: Coverage,
+  pose: Pose,
+  jets: Jets,
+  position: Position,
+) -> Bool {
+  @cells == before.cells and every index, mark in @marks {
+    is_earned(before.marks[index], mark, @cells.value[index], pose, jets, position)
+  }
+}
+
+// What a brush is on is brushed, and what a jet reaches isn't missed.
+spec fn is_washed(mark: Mark, cell: Cell, pose: Pose, position: Position) -> Bool {
+  every brush in 0..24 {
+    (mark is :brushed or not brush_reaches(brush, cell, pose, position))
+      and (mark is not :missed or not jet_reaches(brush, cell, pose, position))
+  }
+}
+
+pub spec fn Coverage.is_washed_at(self, pose: Pose, position: Position) -> Bool {
+  every index, mark in @marks { is_washed(mark, @cells.value[index], pose, position) }
 }
 
 // Marks what the brushes touch in this pose, and jets what they've passed without touching. Returns
 // the jets that were used.
 pub fn Coverage.wash(edit self, pose: Pose, position: Position) -> Jets {
-  claim @cells == old @cells
-  claim every index, mark in @marks {
-    mark == (old @marks)[index] or is_earned(mark, @cells.value[index], pose, position)
-  }
+  claim @is_earned_since(old self, pose, result, position)
+  claim @is_washed_at(pose, position)
 
   var jets = arch.jets_off
   stretch = pose.stretch(position)
   for index, cell in @cells.value {
+    invariant every done in 0..index { is_washed(@marks[done], @cells.value[done], pose, position) }
+
     if not stretch.has(cell.center.x) or @marks[index] is :brushed { continue }
 
     if every_brush.any(brush => touches(brush, pose, position, cell)) {

@@ -55,7 +55,15 @@ pub type Gantry {
   }
 
   // Only time moves the machine.
-  claim every method except [tick, advance_to] { @pose == old @pose }
+  claim every method except [tick, tick_until, advance_to] { @pose == old @pose }
+
+  // Only time washes anything. A command leaves the marks alone, or starts over with all missed.
+  claim every method except [tick, tick_until, advance_to] {
+    if @visit is some(visit) {
+      ((old @visit) is some(before) and visit.coverage == before.coverage)
+        or visit.coverage.marks.all(mark => mark is :missed)
+    }
+  }
 
   // A stopped wash stays stopped until a new scan, or until the vehicle leaves.
   claim every method except [rescan, release] {
@@ -174,10 +182,13 @@ pub fn Gantry.move_vehicle(edit self, position: Position) {
 pub fn Gantry.advance_to(edit self, now: Int) {
   // Every request begins with this, so a panic here would jam the gantry for good.
   claim never panics
+  claim same as Gantry.tick_until
   claim @ticks == max(old @ticks, now)
   claim if (old self).is_stopped() { has_retracted(old @pose, @pose, @ticks - old @ticks) }
 
   while @ticks < now and @is_moving() {
+    invariant old @ticks <= @ticks <= max(old @ticks, now)
+    invariant identical(self, Gantry.tick_until.after(@ticks - old @ticks).self)
     invariant if (old self).is_stopped() {
       @is_stopped() and has_retracted(old @pose, @pose, @ticks - old @ticks)
     }
@@ -185,13 +196,30 @@ pub fn Gantry.advance_to(edit self, now: Int) {
     @tick()
   }
 
+  // At rest, a tick changes nothing but the count.
+  prove every at in @ticks..now + 1 {
+    identical(Gantry.tick_until.after(at - old @ticks).self, Gantry { ..self, ticks: at })
+  }
+
   @ticks = max(@ticks, now)
+}
+
+// What `advance_to` has to equal, so that each claim about a tick holds of the served gantry too.
+fn Gantry.tick_until(edit self, now: Int) {
+  while @ticks < now { @tick() }
 }
 
 fn Gantry.tick(edit self) {
   claim keeps_speed(old @pose, @pose)
   claim if (old self).is_stopped() { has_retracted(old @pose, @pose, 1) }
   claim @ticks == old @ticks + 1
+
+  // Marks are earned by the pose and the jets that a poll now shows, where the vehicle now stands.
+  claim if (old @visit) is some(before) {
+    @visit is some(visit)
+      and visit.coverage.is_earned_since(before.coverage, @pose, @jets, visit.position)
+      and if before.stage is :washing(_) { visit.coverage.is_washed_at(@pose, visit.position) }
+  }
 
   // A safe pose is clear for one station either way, so with a brush out the arch goes no farther.
   claim (is_retracted(old @pose) and is_retracted(@pose))

@@ -1,7 +1,8 @@
 // The terms that the safety claims use. They describe the machine a second time, in the bay's frame
 // and with README.md's own numbers, so that a slip in the planner's geometry can't hide here too.
-import ./arch { Jets, Pose, Position }
+import ./arch { Brush, Jets, Pose, Position }
 import ./geometry { Block, Point }
+import ./surface { Cell }
 import ./vehicle { FittingKind, Vehicle }
 
 pub spec fn clearance(kind: FittingKind) -> Int {
@@ -47,7 +48,7 @@ pub spec fn comes_within(
 }
 
 // Whether a point on the vehicle is in front of a brush's mounting, and within `distance` of it.
-pub spec fn is_within(
+spec fn is_within(
   distance: Int,
   point: Point,
   position: Position,
@@ -64,6 +65,30 @@ pub spec fn is_within(
   } else {
     0 <= y - 500 * (brush - 21) < 500 and 5000 - distance <= z < 5000
   }
+}
+
+// Each bank washes the face that it looks at, and each side bank its own half of the two ends.
+spec fn serves(brush: Int, cell: Cell) -> Bool {
+  match cell.face {
+    :left => brush < 9
+    :right => 9 <= brush < 18
+    :top => 18 <= brush
+    :front | :rear => if cell.center.y < 0 { brush < 9 } else { 9 <= brush < 18 }
+  }
+}
+
+pub spec fn brush_reaches(brush: Brush, cell: Cell, pose: Pose, position: Position) -> Bool {
+  serves(brush, cell)
+    and cell.face is :left | :right | :top
+    and is_within(pose.extensions[brush], cell.center, position, brush, pose.station)
+}
+
+// A jet covers the half of its brush that's nearer to the arch's home.
+pub spec fn jet_reaches(brush: Brush, cell: Cell, pose: Pose, position: Position) -> Bool {
+  serves(brush, cell)
+    and not cell.is_shielded
+    and cell.center.x + position.x < axis_of(brush, pose.station)
+    and is_within(pose.extensions[brush] + 1500, cell.center, position, brush, pose.station)
 }
 
 // The brush is outside every clearance, and no more than its bristles are pressed into the body.
