@@ -1,4 +1,5 @@
 // A vehicle's shape, and how it's read from a caller's description.
+import ./description { is_fitting_line, marks_fittings, spells_fitting, spells_span }
 import ./geometry { Block, Span }
 
 // A body has to fit in this, and a fitting in the other. That keeps every clearance inside the
@@ -50,10 +51,14 @@ pub data BadDescription { line_number: Int, problem: Problem }
 // Reads the lines between `vehicle NAME` and `end`. One bad line refuses them all, since washing a
 // vehicle without one of its fittings would tear that fitting off.
 pub fn parse(name: Str, lines: [Text]) -> Vehicle {
+  claim if succeeds { marks_fittings(lines, result.fittings) }
+
   if not is_name(name) { fail BadDescription { line_number: 1, problem: :name } }
 
   var vehicle = Vehicle { name }
   for index, line in lines {
+    invariant marks_fittings(lines[..index], vehicle.fittings)
+
     vehicle.add_line(line) catch problem { fail BadDescription { line_number: index + 2, problem } }
   }
 
@@ -70,6 +75,14 @@ fn is_name(name: Str) -> Bool {
 }
 
 fn Vehicle.add_line(edit self, line: Str) {
+  claim if succeeds and is_fitting_line(line) {
+    @fittings.last() is some(added)
+      and @fittings == old @fittings + [added]
+      and spells_fitting(line, added)
+  }
+
+  claim if succeeds and not is_fitting_line(line) { @fittings == old @fittings }
+
   words = line.words().list()
   match words {
     ["section", length, _, ..] => @add_section(length.to_int() else fail Problem.length, words[2..])
@@ -115,6 +128,8 @@ fn parse_band(text: Str) -> (Int, Int)? {
 }
 
 fn parse_span(text: Str) -> Span {
+  claim if succeeds { spells_span(text, result) }
+
   (before, after) = text.cut_text("..")
   low = before.to_int() else fail Problem.span
   high = after?.to_int() else fail Problem.span

@@ -15,6 +15,14 @@ test "sections follow each other, and a band of no width is a gap" {
   expect van.fittings == [Fitting { kind: :mirror, block: mirror }]
 }
 
+test "a fitting is kept wherever it stands, even if it's clear of the body or repeats another" {
+  (x, y, z) = (each(-1000, 0, 25_999), each(-1900, 0, 1899), each(0, 4699))
+  line = "fitting mirror {x}..{x + 1} {y}..{y + 1} {z}..{z + 1}"
+  block = Block { x: Span(x, x + 1), y: Span(y, y + 1), z: Span(z, z + 1) }
+  expect parse("bus", [line, "section 9000 3000:2500", line]).fittings
+    == List.filled(2, Fitting { kind: :mirror, block })
+}
+
 test "a bad line is refused by its number" {
   cases: List<(Text, Problem)> = [
     ("", :line),
