@@ -1,5 +1,5 @@
 // A vehicle's shape, and how it's read from a caller's description.
-import ./description { is_fitting_line, marks_fittings, spells_fitting, spells_span }
+import ./description { as_slabs, is_fitting_line, marks_fittings, spells_fitting, spells_span }
 import ./geometry { Block, Span }
 
 // A body has to fit in this, and a fitting in the other. That keeps every clearance inside the
@@ -52,12 +52,16 @@ pub data BadDescription { line_number: Int, problem: Problem }
 // vehicle without one of its fittings would tear that fitting off.
 pub fn parse(name: Str, lines: [Text]) -> Vehicle {
   claim if succeeds { marks_fittings(lines, result.fittings) }
+  claim if succeeds { as_slabs(result.body) == description.slabs_of(lines) }
+  claim if succeeds { result.length == description.total_length(lines) }
 
   if not is_name(name) { fail BadDescription { line_number: 1, problem: :name } }
 
   var vehicle = Vehicle { name }
   for index, line in lines {
     invariant marks_fittings(lines[..index], vehicle.fittings)
+    invariant as_slabs(vehicle.body) == description.slabs_of(lines[..index])
+    invariant vehicle.length == description.total_length(lines[..index])
 
     vehicle.add_line(line) catch problem { fail BadDescription { line_number: index + 2, problem } }
   }
@@ -82,6 +86,10 @@ fn Vehicle.add_line(edit self, line: Str) {
   }
 
   claim if succeeds and not is_fitting_line(line) { @fittings == old @fittings }
+  claim if succeeds {
+    as_slabs(@body) == as_slabs(old @body) + description.slabs_of_line(line, old @length)
+      and @length == old @length + description.length_of(line)
+  }
 
   words = line.words().list()
   match words {
@@ -96,13 +104,22 @@ fn Vehicle.add_line(edit self, line: Str) {
 
 // Adds a row of the grid behind the others. Each band gives the width up to its height.
 fn Vehicle.add_section(edit self, length: Int, bands: [Str]) {
+  claim if succeeds {
+    as_slabs(@body) == as_slabs(old @body) + description.slabs_of_bands(bands, old @length, @length)
+      and @length == old @length + length
+  }
+
   if length <= 0 { fail Problem.length }
   if length > body_space.x.high - @length { fail Problem.too_large }
   if @section_count >= max_sections or bands.size > max_bands { fail Problem.too_many }
 
   x = Span(@length, @length + length)
   var bottom = 0
-  for band in bands {
+  for at, band in bands {
+    invariant bottom == description.height_of(bands[..at])
+    invariant as_slabs(@body)
+      == as_slabs(old @body) + description.slabs_of_bands(bands[..at], x.low, x.high)
+
     (height, width) = parse_band(band) else fail Problem.band
     if height <= bottom or width < 0 { fail Problem.band }
 
