@@ -2,6 +2,7 @@
 // ticks, which the caller supplies.
 import ./arch { Jets, Pose, Position }
 import ./coverage { Coverage }
+import ./outline { is_outline }
 import ./plan { Plan }
 import ./pressure
 import ./safety { are_off, has_retracted, is_retracted, is_safe, keeps_speed }
@@ -53,6 +54,9 @@ pub type Gantry {
   claim if @visit is some(visit) and visit.stage.is_under_way() {
     is_safe(@pose, visit.vehicle.value, visit.position)
   }
+
+  // The marks are for this vehicle's surface cells: all of them, and each one once.
+  claim if @visit is some(visit) { is_outline(visit.coverage.cells.value, visit.vehicle.value) }
 
   // Only time moves the machine.
   claim every method except [tick, tick_until, advance_to] { @pose == old @pose }

@@ -1,6 +1,11 @@
 // Traces a vehicle's outline from five directions, into square cells.
+part proofs/surface
+
 import ./arch
 import ./geometry { Block, Point, Span }
+import ./outline {
+  column_middle, columns_of, covers, is_in_line, is_in_square, is_true_cell, row_middle, rows_of,
+}
 import ./vehicle { Vehicle }
 
 const cell_size = 100
@@ -41,6 +46,10 @@ fn Face.point(self, across: Int, up: Int, depth: Int) -> Point {
 
 // The smallest block of whole cells that holds the body, stands on the floor and is centered.
 fn bounds(vehicle: Vehicle) -> Block {
+  claim result.x.low == 0 and result.x.high == 100 * vehicle.length.ceil_div(100)
+  claim result.y.low == -result.y.high and result.y.high == 100 * outline.squares_wide(vehicle.body)
+  claim result.z.low == 0 and result.z.high == 100 * outline.squares_high(vehicle.body)
+
   var half_width = 0, height = 0
   for block in vehicle.body {
     half_width = max(half_width, block.y.high.round_up(cell_size))
@@ -53,42 +62,100 @@ fn bounds(vehicle: Vehicle) -> Block {
 
 // Returns how many columns and rows a face's grid has.
 pub fn grid_size(vehicle: Vehicle, face: Face) -> (Int, Int) {
+  claim result.0 == columns_of(vehicle, face) and result.1 == rows_of(vehicle, face)
+
   window = face.view(bounds(vehicle))
   (window.across.size() / cell_size, window.up.size() / cell_size)
 }
 
 // Returns a cell for each square of each face's grid that has some of the body behind its middle.
 pub fn trace(vehicle: Vehicle) -> List<Cell> {
+  claim outline.is_outline(result, vehicle)
+
   Face.all.flat_map(face => trace_face(vehicle, face))
 }
 
 fn trace_face(vehicle: Vehicle, face: Face) -> List<Cell> {
+  claim every cell in result { cell.face == face and is_true_cell(cell, vehicle) }
+  claim covers(result, vehicle, face)
+  claim outline.share_no_square(result)
+
   window = face.view(bounds(vehicle))
-  (columns, rows) = grid_size(vehicle, face)
-  var depths: List<Int?> = List.filled(columns * rows, none)
-  for block in vehicle.body {
-    view = face.view(block)
-    covered_rows = squares_within(view.up, window.up)
-    covered_columns = squares_within(view.across, window.across)
-    for row in covered_rows.low..covered_rows.high {
-      for column in covered_columns.low..covered_columns.high {
-        edit nearest = depths[row * columns + column]
-        nearest = min(nearest else view.depth.low, view.depth.low)
+  fitting_views = vehicle.fittings.map(fitting => face.view(fitting.block))
+  depths = nearest_depths(vehicle, face)
+  var cells = List<Cell>()
+  for row, depths_in_row in depths {
+    invariant outline.share_no_square(cells)
+    invariant every done in 0..row { covers_row(cells, face, done, depths[done]) }
+
+    for column, nearest in depths_in_row {
+      invariant every cell in cells {
+        cell.face == face
+          and is_true_cell(cell, vehicle)
+          and (cell.row < row or (cell.row == row and cell.column < column))
       }
+
+      depth = nearest else continue
+      (across, up) = (middle_of(column, window.across), middle_of(row, window.up))
+      prove across == column_middle(vehicle, face, column) and up == row_middle(vehicle, face, row)
+      prove is_nearest(nearest, vehicle.body, face, across, up)
+      is_shielded = fitting_views.any(view => view.shields(across, up, depth))
+      cells.push(Cell { face, column, row, center: face.point(across, up, depth), is_shielded })
     }
   }
 
-  fitting_views = vehicle.fittings.map(fitting => face.view(fitting.block))
-  var cells = List<Cell>()
-  for index, nearest in depths {
-    depth = nearest else continue
-    (column, row) = (index % columns, index / columns)
-    (across, up) = (middle_of(column, window.across), middle_of(row, window.up))
-    is_shielded = fitting_views.any(view => view.shields(across, up, depth))
-    cells.push(Cell { face, column, row, center: face.point(across, up, depth), is_shielded })
+  cells
+}
+
+// Returns, row by row, how deep the body begins behind the middle of each square.
+fn nearest_depths(vehicle: Vehicle, face: Face) -> List<List<Int?>> {
+  claim are_nearest(result, vehicle.body, vehicle, face)
+
+  window = face.view(bounds(vehicle))
+  (columns, rows) = grid_size(vehicle, face)
+  empty_row: List<Int?> = List.filled(columns, none)
+  var depths = List.filled(rows, empty_row)
+  for at, block in vehicle.body {
+    invariant are_nearest(depths, vehicle.body[..at], vehicle, face)
+
+    view = face.view(block)
+    covered_rows = squares_within(view.up, window.up)
+    covered_columns = squares_within(view.across, window.across)
+    prove every row in 0..rows {
+      covered_rows.has(row) == view.up.has(row_middle(vehicle, face, row))
+    }
+
+    prove every column in 0..columns {
+      covered_columns.has(column) == view.across.has(column_middle(vehicle, face, column))
+    }
+
+    bring_forward(edit depths, covered_rows, covered_columns, view.depth.low)
   }
 
-  cells
+  depths
+}
+
+// Lowers each depth in these rows and columns to `depth`, unless it's nearer already.
+fn bring_forward(edit depths: List<List<Int?>>, rows: Span, columns: Span, depth: Int) {
+  claim depths.size == (old depths).size
+  claim every row, before in old depths {
+    if rows.has(row) {
+      is_brought_forward(before, depths[row], columns, depth)
+    } else {
+      depths[row] == before
+    }
+  }
+
+  for row in rows.low..rows.high { bring_row_forward(edit depths[row], columns, depth) }
+}
+
+fn bring_row_forward(edit depths: List<Int?>, columns: Span, depth: Int) {
+  claim is_brought_forward(old depths, depths, columns, depth)
+
+  for column in columns.low..columns.high {
+    edit nearest = depths[column]
+    nearest = min(nearest else depth, depth)
+  }
 }
 
 // A square's exact middle falls between two millimeters. Taking the one that's nearer to 0 gives

@@ -31,6 +31,12 @@ pub type Vehicle {
 }
   claim 0 <= @length <= body_space.x.high
   claim every block in @body { body_space.encloses(block) }
+  // The cells' grids rely on this to hold the whole body.
+  claim every block in @body {
+    block.x.low < block.x.high <= @length
+      and -block.y.high <= block.y.low < block.y.high
+      and block.z.low < block.z.high
+  }
   claim every fitting in @fittings { fitting_space.encloses(fitting.block) }
 
 pub table Problem | message: Str {
@@ -114,6 +120,7 @@ fn Vehicle.add_section(edit self, length: Int, bands: [Str]) {
   if @section_count >= max_sections or bands.size > max_bands { fail Problem.too_many }
 
   x = Span(@length, @length + length)
+  @length = x.high
   var bottom = 0
   for at, band in bands {
     invariant bottom == description.height_of(bands[..at])
@@ -129,7 +136,6 @@ fn Vehicle.add_section(edit self, length: Int, bands: [Str]) {
     bottom = height
   }
 
-  @length = x.high
   @section_count += 1
 }
 
