@@ -117,6 +117,7 @@ pub data Tally { brushed: Int, jetted: Int, missed: Int }
 pub fn Coverage.tally(self) -> Tally {
   // No cell is left out, or counted twice.
   claim result.brushed + result.jetted + result.missed == @cells.value.size
+  claim result.brushed == @marks.count_of(:brushed) and result.jetted == @marks.count_of(:jetted)
 
   Tally {
     brushed: @marks.count(mark => mark is :brushed),

@@ -1,6 +1,8 @@
 // Writes the lines of data that come before a reply's `ok`.
 import ./arch { Brush }
-import ./gantry { Gantry, Refusal }
+import ./drawing { drawn_down_to, drawn_row, heading, symbol_at }
+import ./gantry { Gantry, Refusal, Visit }
+import ./outline { columns_of, is_in_square, rows_of }
 import ./surface { Face }
 
 fn state_name(gantry: Gantry) -> Text {
@@ -39,17 +41,51 @@ fn brush_line(gantry: Gantry, brush: Brush) -> Text {
 
 // Draws one face's grid, with its highest row first and a dot where there is no surface.
 pub fn map(gantry: Gantry, face: Face) -> Text {
+  claim if gantry.visit is some(visit) {
+    succeeds and result == heading(visit.vehicle.value, face) + drawn_down_to(visit, face, 0)
+  }
+
   visit = gantry.visit else fail Refusal.no_vehicle
+  (columns, rows) = surface.grid_size(visit.vehicle.value, face)
+  grid = symbols(visit, face)
+  var lines = "map {face.name} {columns} {rows}\n"
+  for at, row in reverse grid {
+    invariant lines == heading(visit.vehicle.value, face) + drawn_down_to(visit, face, at)
+
+    prove row == drawn_row(visit, face, at)
+    lines.add("{row.utf8_lossy()}\n")
+  }
+
+  lines
+}
+
+// Returns the map's characters, with row 0 first.
+fn symbols(visit: Visit, face: Face) -> List<List<u8>> {
+  proved require outline.share_no_square(visit.coverage.cells.value)
+  claim result.size == rows_of(visit.vehicle.value, face)
+  claim every row in 0..result.size {
+    result[row].size == columns_of(visit.vehicle.value, face)
+      and every column in 0..result[row].size {
+        result[row][column] == symbol_at(visit.coverage, face, column, row)
+      }
+  }
+
   (columns, rows) = surface.grid_size(visit.vehicle.value, face)
   var grid = List.filled(rows, List.filled(columns, u8('.')))
   for index, cell in visit.coverage.cells.value {
+    invariant every row in 0..rows {
+      every column in 0..columns {
+        found = visit.coverage.cells.value.find_where(it => is_in_square(it, face, column, row))
+        is_drawn = found is some(at) and at < index
+        grid[row][column]
+          == if is_drawn { symbol_at(visit.coverage, face, column, row) } else { '.' }
+      }
+    }
+
     if cell.face == face {
       grid[cell.row][cell.column] = visit.coverage.marks[index].symbol
     }
   }
 
-  var lines = "map {face.name} {columns} {rows}\n"
-  for row in reverse grid { lines.add("{row.utf8_lossy()}\n") }
-
-  lines
+  grid
 }
