@@ -5,7 +5,7 @@ import ./coverage { Coverage }
 import ./outline { is_outline }
 import ./plan { Plan }
 import ./pressure
-import ./safety { are_off, has_retracted, is_retracted, is_safe, keeps_speed }
+import ./safety { are_off, fits_bay, has_retracted, is_retracted, is_safe, keeps_speed }
 import ./surface
 import ./vehicle { Vehicle }
 
@@ -125,6 +125,7 @@ pub fn Gantry.pressure_on(self, brush: arch.Brush) -> Int {
 }
 
 pub fn Gantry.admit(edit self, take vehicle: Frozen<Vehicle>) {
+  claim never panics
   claim succeeds == (old @visit is none)
   claim if succeeds {
     @visit is some(visit)
@@ -137,6 +138,10 @@ pub fn Gantry.admit(edit self, take vehicle: Frozen<Vehicle>) {
 }
 
 pub fn Gantry.release(edit self) {
+  claim succeeds
+    == ((old @visit) is some(before)
+      and before.stage is :parked | :stopped | :done
+      and is_retracted(old @pose))
   claim if succeeds { @visit is none } else { identical(self, old self) }
 
   if @visit is none { fail Refusal.no_vehicle }
@@ -145,6 +150,19 @@ pub fn Gantry.release(edit self) {
 }
 
 pub fn Gantry.order_wash(edit self) {
+  claim never panics
+  claim succeeds
+    == ((old @visit) is some(before)
+      and before.stage is :parked | :done
+      and fits_bay(before.position))
+  claim if succeeds {
+    @visit is some(visit)
+      and visit.stage is :scanning_out(_)
+      and visit.coverage.marks.all(mark => mark is :missed)
+  }
+
+  claim if fails { identical(self, old self) }
+
   edit visit = @visit else fail Refusal.no_vehicle
   if visit.stage is :stopped { fail Refusal.stopped }
   if visit.stage.is_under_way() { fail Refusal.busy }
@@ -155,6 +173,12 @@ pub fn Gantry.order_wash(edit self) {
 // Scans a stopped wash's vehicle where it now stands, and then washes it. What was washed before
 // the stop stays on the map.
 pub fn Gantry.rescan(edit self) {
+  claim never panics
+  claim succeeds
+    == ((old @visit) is some(before)
+      and before.stage is :stopped
+      and is_retracted(old @pose)
+      and fits_bay(before.position))
   claim if succeeds { @visit is some(visit) and visit.stage is :scanning_out(_) }
   claim if fails { identical(self, old self) }
 
@@ -172,6 +196,7 @@ fn Visit.start_scan(edit self) {
 // Any move stops a scan or a wash, even one that ends where it began.
 pub fn Gantry.move_vehicle(edit self, position: Position) {
   claim never panics
+  claim succeeds == (old @visit is not none)
   claim if (old self).is_under_way() { succeeds and @is_stopped() and @jets == arch.jets_off }
   claim @keeps_marks(old self)
   claim if succeeds { @visit is some(visit) and visit.position == position }

@@ -24,6 +24,10 @@ pub data Point { x: Int, y: Int, z: Int }
 
 pub data Block { x: Span, y: Span, z: Span }
 
+pub spec fn Block.is_solid(self) -> Bool {
+  @x.low < @x.high and @y.low < @y.high and @z.low < @z.high
+}
+
 pub fn Block.grown(self, margin: Int) -> Block {
   Block { x: @x.grown(margin), y: @y.grown(margin), z: @z.grown(margin) }
 }

@@ -19,6 +19,21 @@ pub spec fn Plan.is_safe_for(self, vehicle: Vehicle, position: Position) -> Bool
   every pose in @poses { is_safe(pose, vehicle, position) }
 }
 
+// These two bound the planner's numbers, to show that ordering a wash can't panic.
+spec fn is_between(path: [Int], low: Int, high: Int) -> Bool {
+  every at in 0..path.size { low <= path[at] <= high }
+}
+
+spec fn is_under_arch(block: Block, position: Position) -> Bool {
+  block.is_solid()
+    and -2000 <= block.x.low
+    and block.x.high <= 27_000
+    and -2500 <= block.y.low + position.y
+    and block.y.high + position.y <= 2500
+    and -300 <= block.z.low
+    and block.z.high <= 5000
+}
+
 pub fn Plan.new(vehicle: Vehicle, position: Position) -> Plan {
   require position.is_in_bay()
   claim result.is_safe_for(vehicle, position)
@@ -33,6 +48,7 @@ pub fn Plan.last_station(self) -> Station { @poses.size - 1 }
 
 fn pose_at(station: Station, paths: [List<Int>]) -> Pose {
   require paths.size == arch.brush_count and paths.all(path => station < path.size)
+  proved require every path in paths { is_between(path, 0, 5000) }
   claim result.station == station
   claim every brush in 0..arch.brush_count { result.extensions[brush] == paths[brush][station] }
 
@@ -45,6 +61,7 @@ fn pose_at(station: Station, paths: [List<Int>]) -> Pose {
 // Returns one brush's extension at each station.
 fn plan_path(vehicle: Vehicle, position: Position, brush: Brush, last: Station) -> List<Int> {
   require position.is_in_bay()
+  claim is_between(result, 0, 5000)
   claim result.size == last + 1 and result[0] <= 0 and result[last] <= 0
   claim every at in 0..result.size { is_clear(vehicle, position, brush, at, result[at]) }
   claim every at in 1..result.size { is_in_reach(result[at - 1], result[at]) }
@@ -68,7 +85,8 @@ fn plan_path(vehicle: Vehicle, position: Position, brush: Brush, last: Station) 
 
 // Returns how far the brush can extend at each station before it meets one of the blocks.
 fn free_strokes(blocks: [Block], position: Position, brush: Brush, last: Station) -> List<Int> {
-  claim result.size == last + 1
+  proved require every block in blocks { is_under_arch(block, position) }
+  claim result.size == last + 1 and is_between(result, 0, unlimited)
   claim every block in blocks {
     every at in 0..result.size { not comes_within(0, block, position, brush, at, result[at]) }
   }
@@ -80,7 +98,8 @@ fn free_strokes(blocks: [Block], position: Position, brush: Brush, last: Station
 }
 
 fn stop_short(edit strokes: List<Int>, block: Block, position: Position, brush: Brush) {
-  claim strokes.size == (old strokes).size
+  proved require is_under_arch(block, position) and is_between(strokes, 0, unlimited)
+  claim strokes.size == (old strokes).size and is_between(strokes, 0, unlimited)
   claim every at in 0..strokes.size { strokes[at] <= (old strokes)[at] }
   claim every at in 0..strokes.size { not comes_within(0, block, position, brush, at, strokes[at]) }
 
@@ -94,6 +113,9 @@ fn stop_short(edit strokes: List<Int>, block: Block, position: Position, brush: 
 // Returns the path that presses on the body wherever there is some, and otherwise stays as far back
 // as the brush's speed allows. That is `farthest_path` upside down.
 fn wanted_path(to_body: [Int], stroke: Int) -> List<Int> {
+  proved require is_between(to_body, 0, unlimited) and 0 <= stroke <= 5000
+  claim result.size == to_body.size and is_between(result, 0, 5000)
+
   targets =
     to_body.map(gap => if gap == unlimited { 0 } else { min(gap + arch.max_squeeze, stroke) })
   farthest_path(targets.map(target => -target)).map(extension => -extension)
@@ -102,7 +124,10 @@ fn wanted_path(to_body: [Int], stroke: Int) -> List<Int> {
 // Returns the path that is farthest out at every station, of all those that keep to the limits and
 // to the brush's speed.
 fn farthest_path(limits: [Int]) -> List<Int> {
+  proved require is_between(limits, -1_000_000, 1_000_000)
   claim result.size == limits.size
+  claim if is_between(limits, -5000, 0) { is_between(result, -5000, 0) }
+  claim if is_between(limits, 0, 5000) { is_between(result, 0, 5000) }
   claim every at in 0..result.size { result[at] <= limits[at] }
   claim every at in 1..result.size { is_in_reach(result[at - 1], result[at]) }
 

@@ -17,6 +17,8 @@ fn state_name(gantry: Gantry) -> Text {
 }
 
 pub fn poll(gantry: Gantry) -> Text {
+  claim never panics
+
   var lines = "state {state_name(gantry)}\n"
   if gantry.visit is some(visit) {
     lines.add("vehicle {visit.vehicle.name} {visit.position.x} {visit.position.y}\n")
@@ -41,6 +43,7 @@ fn brush_line(gantry: Gantry, brush: Brush) -> Text {
 
 // Draws one face's grid, with its highest row first and a dot where there is no surface.
 pub fn map(gantry: Gantry, face: Face) -> Text {
+  claim never panics
   claim if gantry.visit is some(visit) {
     succeeds and result == heading(visit.vehicle.value, face) + drawn_down_to(visit, face, 0)
   }

@@ -116,6 +116,16 @@ pub spec fn is_safe(pose: Pose, vehicle: Vehicle, position: Position) -> Bool {
   }
 }
 
+pub spec fn fits_bay(position: Position) -> Bool {
+  -500 <= position.x <= 500 and -300 <= position.y <= 300
+}
+
+// A scan passes several stations in a tick, with its brushes in. They're clear all the way.
+pub proof fn retracted_is_clear(vehicle: Vehicle, position: Position, brush: Brush, station: Int) {
+  require fits_bay(position)
+  claim is_clear(vehicle, position, brush, station, 0)
+}
+
 pub spec fn is_in_reach(from: Int, to: Int) -> Bool { -200 <= to - from <= 200 }
 
 // Every brush can get from one pose to the other in a tick.

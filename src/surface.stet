@@ -129,6 +129,8 @@ fn nearest_depths(vehicle: Vehicle, face: Face) -> List<List<Int?>> {
       covered_columns.has(column) == view.across.has(column_middle(vehicle, face, column))
     }
 
+    prove 0 <= covered_rows.low and covered_rows.high <= rows
+    prove 0 <= covered_columns.low and covered_columns.high <= columns
     bring_forward(edit depths, covered_rows, covered_columns, view.depth.low)
   }
 
@@ -137,6 +139,8 @@ fn nearest_depths(vehicle: Vehicle, face: Face) -> List<List<Int?>> {
 
 // Lowers each depth in these rows and columns to `depth`, unless it's nearer already.
 fn bring_forward(edit depths: List<List<Int?>>, rows: Span, columns: Span, depth: Int) {
+  proved require 0 <= rows.low and rows.high <= depths.size
+  proved require 0 <= columns.low and every row in depths { columns.high <= row.size }
   claim depths.size == (old depths).size
   claim every row, before in old depths {
     if rows.has(row) {

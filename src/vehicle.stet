@@ -30,14 +30,13 @@ pub type Vehicle {
   section_count: Int = 0,
 }
   claim 0 <= @length <= body_space.x.high
-  claim every block in @body { body_space.encloses(block) }
-  // The cells' grids rely on this to hold the whole body.
-  claim every block in @body {
-    block.x.low < block.x.high <= @length
-      and -block.y.high <= block.y.low < block.y.high
-      and block.z.low < block.z.high
+  claim every block in @body { block.is_solid() and body_space.encloses(block) }
+  claim every fitting in @fittings {
+    fitting.block.is_solid() and fitting_space.encloses(fitting.block)
   }
-  claim every fitting in @fittings { fitting_space.encloses(fitting.block) }
+
+  // The cells' grids rely on this to hold the whole body.
+  claim every block in @body { block.x.high <= @length and -block.y.high <= block.y.low }
 
 pub table Problem | message: Str {
   name            | "a name is 1 to 64 letters, digits, hyphens or underscores"
@@ -140,6 +139,8 @@ fn Vehicle.add_section(edit self, length: Int, bands: [Str]) {
 }
 
 fn Vehicle.add_fitting(edit self, fitting: Fitting) {
+  proved require fitting.block.is_solid()
+
   if not fitting_space.encloses(fitting.block) { fail Problem.too_large }
   if @fittings.size >= max_fittings { fail Problem.too_many }
   @fittings.push(fitting)
