@@ -5,6 +5,7 @@ import shared_state { SharedState }
 import tasks
 import server/listener
 import ./arch { Offset, Position }
+import ./description as meaning { as_slabs, marks_fittings, slabs_of }
 import ./gantry { Gantry, Refusal }
 import ./report
 import ./surface { Face }
@@ -38,6 +39,11 @@ fn catch_up(pace: Pace) {
 type Command = vehicle(name: Text) | wash | move(Position) | scan | leave | poll | map(Face)
 
 fn parse_command(line: Str) -> Command? {
+  claim if result is some(:move(position)) {
+    words = line.word_list()
+    words.size == 3 and parsed_int(words[1]) == position.x and parsed_int(words[2]) == position.y
+  }
+
   match line.words().list() {
     ["vehicle", name] => :vehicle(name)
     ["wash"] => :wash
@@ -67,6 +73,15 @@ pub fn handle_connection(edit connection: listener.Connection, pace: Pace) {
 
 // Reads the lines that follow a `vehicle` line, up to `end`.
 fn read_description(edit connection: listener.Connection) -> List<Text> {
+  // No line is dropped on its way to the parser.
+  claim if succeeds {
+    every listener.Connection.read_line(_, _) returned bytes {
+      bytes.utf8_lossy().trim() == "end" or result.has(bytes.utf8_lossy())
+    }
+  }
+
+  claim if succeeds { result.size + 1 == listener.Connection.read_line.calls.size }
+
   var lines = List<Text>()
   loop {
     line = connection.read_line(max_line_size).utf8_lossy()
@@ -89,6 +104,19 @@ fn reply_to(command: Command, description: [Text]) -> Text {
 
 // Returns the reply's lines of data.
 fn run_command(command: Command, description: [Text]) -> Text {
+  // The gantry gets the vehicle that the whole description gives.
+  claim before Gantry.admit(_, arrival) {
+    marks_fittings(description, arrival.value.fittings)
+      and as_slabs(arrival.value.body) == slabs_of(description)
+  }
+
+  // It hears of every move, and nothing but a `scan` restarts a stopped wash.
+  claim if succeeds and command is :move(to) {
+    any Gantry.move_vehicle(_, position) returned _ { position == to }
+  }
+
+  claim if command is not :scan { Gantry.rescan never called }
+
   match command {
     :vehicle(name) => {
       arrival = Frozen.of(vehicle.parse(name, description))
