@@ -1,6 +1,7 @@
 // Vehicles for the tests to wash.
 import ./arch { Position }
-import ./vehicle { FittingKind, Vehicle }
+import ./geometry { Block, Span }
+import ./vehicle { Fitting, FittingKind, Vehicle }
 
 pub const van = """
   section 1000 300:0 1100:1800
@@ -29,7 +30,9 @@ data FittingSketch { kind: FittingKind, x: FittingX, y: FittingY, z: FittingZ, s
 // Generated numbers from which a vehicle of any odd shape can be described.
 pub type Sketch { sections: [SectionSketch; 5], fittings: [FittingSketch?; 4] }
 
-pub fn Sketch.vehicle(self) -> Vehicle {
+pub fn Sketch.vehicle(self) -> Vehicle { parse(@description()) }
+
+pub fn Sketch.description(self) -> Text {
   var description = ""
   for section in @sections {
     description.add("section {section.length}")
@@ -49,7 +52,34 @@ pub fn Sketch.vehicle(self) -> Vehicle {
     )
   }
 
-  parse("{description}section 600 900:1200")  // Every other width may be 0.
+  "{description}section 600 900:1200"  // Every other width may be 0.
+}
+
+// The body that the description stands for, worked out without the parser.
+pub fn Sketch.body(self) -> List<Block> {
+  var body = List<Block>(), front = 0
+  for section in @sections {
+    x = Span(front, front + section.length)
+    var bottom = 0
+    for (rise, width) in section.bands {
+      y = Span(-(width / 2), (width + 1) / 2)
+      if width > 0 { body.push(Block { x, y, z: Span(bottom, bottom + rise) }) }
+      bottom += rise
+    }
+
+    front = x.high
+  }
+
+  body + [Block { x: Span(front, front + 600), y: Span(-600, 600), z: Span(0, 900) }]
+}
+
+// Likewise its fittings.
+pub fn Sketch.marked(self) -> List<Fitting> {
+  @fittings.filter_map(slot => {
+    FittingSketch { kind, x, y, z, size } = try slot
+    block = Block { x: Span(x, x + size[0]), y: Span(y, y + size[1]), z: Span(z, z + size[2]) }
+    some(Fitting { kind, block })
+  })
 }
 
 type Along = Int where -500 <= it <= 500

@@ -1,9 +1,11 @@
 // These tests run the real main on a simulated network and clock.
 import tasks
 import server/scenarios { checkpoint, close, send_sigterm, wait, write_bytes }
-import ./fleet
+import ./fleet { Parking, Sketch }
+import ./panel { Panel, Poll }
 
 const describe_van = "vehicle van-7\n{fleet.van}\nend\n"
+const every_map = "map left\nmap right\nmap top\nmap front\nmap rear\n"
 
 fn with_server(scenario: fn()) {
   scenarios.run(main, settings: ["--listen", "127.0.0.1:8090"], scenario)
@@ -172,7 +174,6 @@ test "a stopped wash keeps its jets off and its maps, whatever is ordered" with 
   with_server(() => {
     _ = send("a", "{describe_van}wash\n")
     wait(47500ms)
-    every_map = "map left\nmap right\nmap top\nmap front\nmap rear\n"
 
     // All of these arrive in one tick, so the move has to come after that tick's washing.
     (running, rest) = send("a", "poll\n{every_map}move 0 40\n").cut_text("ok\n")
@@ -187,5 +188,57 @@ test "a stopped wash keeps its jets off and its maps, whatever is ordered" with 
     }
 
     expect send("a", "scan\n{every_map}") == "ok\n{maps}"
+  })
+}
+
+// Polls in the tick that comes after the one at `clock`, in milliseconds.
+fn poll_next_tick(edit clock: Int) -> Poll {
+  clock += 500
+  wait(Duration.from_ms(clock - checkpoint().at))
+  panel.read_poll(send("a", "poll\n"))
+}
+
+// Follows a scan and a wash tick by tick, until it's done or the arch has washed up to `stop_x`.
+fn follow(edit watcher: Panel, edit clock: Int, stop_x: Int) -> Poll {
+  var poll = panel.read_poll(send("a", "poll\n"))
+  while poll.state != "done" and not (poll.state == "washing" and poll.arch >= stop_x) {
+    next = poll_next_tick(edit clock)
+    watcher.watch(poll, next)
+    poll = next
+  }
+
+  expect poll.cells == watcher.cells_line()
+  expect send("a", every_map) == watcher.map_replies()
+  poll
+}
+
+test "a panel that watches any vehicle's wash sees the rules kept, and draws the same maps" (
+  sketch: Sketch,
+  first: Parking,
+  second: Parking,
+  distance: u16,
+) with scenarios {
+  with_server(() => {
+    var watcher = Panel(sketch.body(), sketch.marked()), clock = checkpoint().at
+    (from, to) = (first.position(), second.position())
+    expect send("a", "vehicle odd\n{sketch.description()}\nend\nmove {from.x} {from.y}\nwash\n")
+      == "ok\nok\nok\n"
+
+    var poll = follow(edit watcher, edit clock, Int(distance) % sketch.vehicle().length)
+    expect (poll.x, poll.y) == (from.x, from.y)
+    expect send("a", "move {to.x} {to.y}\n") == "ok\n"
+
+    while poll.state != "stopped" {
+      next = poll_next_tick(edit clock)
+      expect next.brushes.map(brush => (brush.extension, brush.is_jetting))
+        == poll.brushes.map(brush => (max(brush.extension - 200, 0), false))
+      expect next.state
+        == if next.brushes.all(brush => brush.extension == 0) { "stopped" } else { "retracting" }
+      expect (next.x, next.y, next.arch, next.cells) == (to.x, to.y, poll.arch, poll.cells)
+      poll = next
+    }
+
+    expect send("a", "scan\n") == "ok\n"
+    expect follow(edit watcher, edit clock, 30_000).state == "done"
   })
 }
