@@ -56,6 +56,7 @@ pub data BadDescription { line_number: Int, problem: Problem }
 // Reads the lines between `vehicle NAME` and `end`. One bad line refuses them all, since washing a
 // vehicle without one of its fittings would tear that fitting off.
 pub fn parse(name: Str, lines: [Text]) -> Vehicle {
+  claim never panics
   claim if succeeds { marks_fittings(lines, result.fittings) }
   claim if succeeds { as_slabs(result.body) == description.slabs_of(lines) }
   claim if succeeds { result.length == description.total_length(lines) }
