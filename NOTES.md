@@ -4,6 +4,7 @@
 - **What is the "grid of heights and widths"?** Here each row is a section of the vehicle's length, and each entry gives the body's width up to some height. So a body is the same on both sides. Anything that sticks out on one side is marked as a fitting.
 - **What counts as a surface cell?** Here it's a 100 mm square of the body that can be seen from the left, the right, above, the front or the rear. The underside, walls that face each other across a gap, and fittings that aren't also drawn in the grid have no cells.
 - **What if a moving vehicle carries a fitting into a brush?** Brushes have a limited speed, so nothing can prevent that. From the moment of the move the arch stands still and the brushes only draw back.
+- **What keeps water off the front and the rear?** The side jets wash those, so here a fitting beside a cell hides it, as does one straight in front of it. Where it's in doubt, the map says missed.
 - **Who may give orders?** The spec names no accounts, so anyone who can reach the port may do anything.
 
 ## Rules that must always hold
@@ -22,7 +23,7 @@
 - Any `move` stops a scan or a wash, even one to where the vehicle already stands. One before a wash is ordered, or after it's done, only changes the position.
 - A cell is judged at its middle. A part of the body that's too thin to cover any cell's middle has no cell, but the brushes still avoid it.
 - No brush faces the front or the rear. The side jets wash those, each its own half.
-- A cell is missed if it's out of every jet's line or range, or a fitting stands straight in front of it within 1500.
+- A cell is missed if it's out of every jet's line or range, or a fitting stands straight in front of it within 1500. On the front and the rear, so is one that has a fitting between it and its side jet.
 - The arch stays where a wash or a stop left it, and the next scan starts from there.
 - Nothing is saved, so a restart empties the bay.
 - A connection is closed if it's silent for a minute, or takes a minute to send one request. The wash goes on.

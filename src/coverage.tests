@@ -32,6 +32,19 @@ test "jets take over around a fitting, and what it hides is missed" {
   expect van.mark_at(:top, 2549, 549, 1999) is :brushed
 }
 
+test "an end isn't jetted through a fitting that stands beside it" {
+  cart = washed(fleet.parse("""
+    section 2000 500:1000
+    fitting mirror -100..100 -700..-600 0..300
+    fitting hose 1900..2100 600..700 0..300
+    """))
+  expect cart.mark_at(:front, 0, -450, 249) is :missed
+  expect cart.mark_at(:front, 0, -450, 349) is :jetted
+  expect cart.mark_at(:front, 0, 449, 249) is :jetted
+  expect cart.mark_at(:rear, 1999, 449, 249) is :missed
+  expect cart.mark_at(:rear, 1999, -450, 249) is :jetted
+}
+
 test "the floor of a narrow gap is jetted only if it's within range" {
   // The brush passes at a height of 2940.
   (floor, expected) = each((1441, Mark.jetted), (1440, Mark.missed))

@@ -72,8 +72,16 @@ spec fn stand_out(block: Block, face: Face, point: Point) -> (Int, Int) {
   }
 }
 
+// Seen from this face, a fitting stands straight in front of the point, within 1500.
+spec fn is_hidden_from(face: Face, across: Int, up: Int, point: Point, vehicle: Vehicle) -> Bool {
+  any fitting in vehicle.fittings {
+    (inner, outer) = stand_out(fitting.block, face, point)
+    is_in_line(fitting.block, face, across, up) and inner <= 1500 and outer > 0
+  }
+}
+
 // The cell's center is the body's outermost point in the middle of its square. It's shielded just
-// if a fitting stands straight in front of that point, within 1500.
+// if a fitting hides that point from its face, or from the side whose jets wash it.
 pub spec fn is_true_cell(cell: Cell, vehicle: Vehicle) -> Bool {
   (face, center) = (cell.face, cell.center)
   (across, up) = (column_middle(vehicle, face, cell.column), row_middle(vehicle, face, cell.row))
@@ -85,10 +93,9 @@ pub spec fn is_true_cell(cell: Cell, vehicle: Vehicle) -> Bool {
     if is_in_line(block, face, across, up) { stand_out(block, face, center).1 <= 0 }
   }
 
-  is_hidden = any fitting in vehicle.fittings {
-    (inner, outer) = stand_out(fitting.block, face, center)
-    is_in_line(fitting.block, face, across, up) and inner <= 1500 and outer > 0
-  }
+  side = if center.y < 0 { Face.left } else { Face.right }
+  is_hidden = is_hidden_from(face, across, up, center, vehicle)
+    or (face is :front | :rear and is_hidden_from(side, center.x, center.z, center, vehicle))
 
   0 <= cell.column < columns_of(vehicle, face)
     and 0 <= cell.row < rows_of(vehicle, face)

@@ -90,14 +90,17 @@ fn look(body: [Block], fittings: [Fitting], face: Face, column: Span, row: Span)
       .min()
     else return Square { face, spot: none, is_hidden: false, symbol: '.' }
 
+  spot = sight_line(face, column, row, Span(depth, depth + 1))
   in_front = sight_line(face, column, row, Span(depth - 1500, depth))
-  is_hidden = fittings.any(fitting => fitting.block.overlaps(in_front))
-  Square {
-    face,
-    spot: sight_line(face, column, row, Span(depth, depth + 1)),
-    is_hidden,
-    symbol: 'X',
+  outward = if spot.y.low < 0 {
+    Span(spot.y.low - 1500, spot.y.low)
+  } else {
+    Span(spot.y.high, spot.y.high + 1500)
   }
+
+  jet_path = if face is :front | :rear { Block { ..spot, y: outward } } else { in_front }
+  is_hidden = fittings.any(it => it.block.overlaps(in_front) or it.block.overlaps(jet_path))
+  Square { face, spot, is_hidden, symbol: 'X' }
 }
 
 fn sight_line(face: Face, column: Span, row: Span, depth: Span) -> Block {

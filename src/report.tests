@@ -21,11 +21,11 @@ test "each map shows a lopsided vehicle's missed cells where they are" {
   // Each fitting hides one square, toward the nose, the left and the floor.
   lopsided = """
     section 300 200:400
-    fitting beacon 0..100 -300..-200 0..100
+    fitting beacon 10..100 -300..-200 0..100
     fitting beacon 0..100 -200..-100 200..300
     fitting beacon -100..0 -200..-100 0..100
     fitting beacon 300..400 -200..-100 0..100
-    fitting beacon 0..100 200..300 0..100
+    fitting beacon 10..100 200..300 0..100
     """
   var bay = Gantry()
   bay.admit(Frozen.of(fleet.parse(lopsided)))

@@ -6,7 +6,7 @@ import ./geometry { Block, Point, Span }
 import ./outline {
   column_middle, columns_of, covers, is_in_line, is_in_square, is_true_cell, row_middle, rows_of,
 }
-import ./vehicle { Vehicle }
+import ./vehicle { Fitting, Vehicle }
 
 const cell_size = 100
 
@@ -99,12 +99,20 @@ fn trace_face(vehicle: Vehicle, face: Face) -> List<Cell> {
       (across, up) = (middle_of(column, window.across), middle_of(row, window.up))
       prove across == column_middle(vehicle, face, column) and up == row_middle(vehicle, face, row)
       prove is_nearest(nearest, vehicle.body, face, across, up)
+      center = face.point(across, up, depth)
       is_shielded = fitting_views.any(view => view.shields(across, up, depth))
-      cells.push(Cell { face, column, row, center: face.point(across, up, depth), is_shielded })
+        or (face is :front | :rear and is_shielded_from_side(center, vehicle.fittings))
+      cells.push(Cell { face, column, row, center, is_shielded })
     }
   }
 
   cells
+}
+
+// The two ends are jetted from the nearer side, so a fitting beside one is in the way too.
+fn is_shielded_from_side(center: Point, fittings: [Fitting]) -> Bool {
+  (side, depth) = if center.y < 0 { (Face.left, center.y) } else { (Face.right, -center.y - 1) }
+  fittings.any(fitting => side.view(fitting.block).shields(center.x, center.z, depth))
 }
 
 // Returns, row by row, how deep the body begins behind the middle of each square.
