@@ -80,13 +80,23 @@ In an empty bay, all but `vehicle` and `poll` give `no_vehicle`. After `bad_comm
 
 ## What's proved, and what's tested
 
-These are proved of the simulated gantry, for every vehicle that it admits and any order of commands:
-- During a scan or a wash, no brush is inside a fitting's clearance or more than 60 mm into the body, and no pressure reads over 3000 Pa. The clearances hold between ticks too.
-- No brush moves more than 200 mm in a tick, and nothing but a tick moves one.
-- A move during a scan or a wash always stops it. The arch then stands still and every brush retracts at full speed. It stays stopped until a new scan starts or the vehicle leaves. A moving vehicle can still run into a brush that isn't in yet.
-- Every cell has exactly one mark, and the three counts add up to the number of cells.
-- Cells start as missed. Washing marks one as brushed only if a brush is on its middle, and as jetted only if it's in a jet's range.
+**Proved of the simulated gantry,** for every vehicle that it admits and any order of commands:
+- During a scan or a wash, no brush is inside a fitting's clearance or more than 60 mm into the body, and no pressure reads over 3000 Pa. The clearances hold between ticks too. This is about the vehicle that was admitted, where the last move put it.
+- No brush moves more than 200 mm in a tick, and nothing but a tick moves one. Catching up with the clock is the same as running every tick.
+- A move during a scan or a wash always stops it. The arch then stands still and every brush retracts at full speed. It stays stopped, with its jets off and its maps as they were, until a new scan starts or the vehicle leaves. A moving vehicle can still run into a brush that isn't in yet.
+- Each square of a face that has some of the body behind its middle has exactly one cell, and no other square has any. Every cell has exactly one mark, and the three counts are the counts of those marks.
+- Cells start as missed. A tick marks one as brushed only if a brush of its own bank is on its middle, where the vehicle then stands. It marks one as jetted only if a jet of that bank is on, has it in range, and no fitting is in the way. No mark gets worse until a new `wash`.
+- What a brush is on as it washes is marked brushed, and what a jet reaches is never left missed. That the brushes go out as far as they safely can is only tested.
+- `vehicle`, `wash`, `move`, `scan` and `leave` are accepted in just the states that allow them.
 
-These are only tested: reading descriptions, finding the cells and those that a fitting hides, that brushes and jets do wash what they can reach, the exact pressure readings, the text of polls and maps, timing, and several panels acting at once.
+**Proved of what's read and written:**
+- If a description is accepted, the vehicle has every fitting and section that its lines give, with their numbers, and nothing else. No line is dropped as a description is read, and the gantry is given the vehicle that was parsed. Which descriptions are accepted is only tested.
+- A `move` that succeeds gives the gantry the two numbers on its line, and no command but `scan` asks it to restart a stopped wash.
+- A map's text has each cell's mark in that cell's square, and a dot in every other, facing the way that's described above.
+- Parsing a description, admitting a vehicle, `wash`, `move`, `scan`, a tick, and writing a poll or a map can't panic, unless memory or time runs out.
 
-The ranges of the planner's numbers are checked at run time. If such a check failed, it would end that connection and start no wash.
+The claims describe the machine, a description and a map a second time, in src/safety.stet, src/description.stet, src/outline.stet and src/drawing.stet. So a change to one of those rules has to be made there too.
+
+**Only tested:** telling the commands apart, the loop that passes each request and its description on and sends the reply, which error a refusal gives, the text of a poll, the exact pressure readings, that a jet is off unless it has a cell to wash, that a wash comes to its end, timing, and several panels acting at once. In one test a panel describes generated vehicles over the protocol, polls every tick of a wash that's stopped and restarted, and checks the replies against maps that it draws for itself.
+
+None of these rules rests on a check at run time.
