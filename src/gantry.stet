@@ -69,6 +69,11 @@ pub type Gantry {
     }
   }
 
+  // Only a new wash, or the vehicle's leaving, wipes the marks.
+  claim every method except [tick, tick_until, advance_to, order_wash, release] {
+    @keeps_marks(old self)
+  }
+
   // A stopped wash stays stopped until a new scan, or until the vehicle leaves.
   claim every method except [rescan, release] {
     if (old self).is_stopped() { @is_stopped() and @pose.station == old @pose.station }
@@ -198,7 +203,6 @@ pub fn Gantry.move_vehicle(edit self, position: Position) {
   claim never panics
   claim succeeds == (old @visit is not none)
   claim if (old self).is_under_way() { succeeds and @is_stopped() and @jets == arch.jets_off }
-  claim @keeps_marks(old self)
   claim if succeeds { @visit is some(visit) and visit.position == position }
 
   edit visit = @visit else fail Refusal.no_vehicle
