@@ -45,6 +45,22 @@ test "an end isn't jetted through a fitting that stands beside it" {
   expect cart.mark_at(:rear, 1999, -450, 249) is :jetted
 }
 
+test "an end isn't jetted through a fitting that is mounted on it" {
+  cart = washed(fleet.parse("""
+    section 2000 500:1000
+    fitting mirror -200..0 300..400 0..300
+    fitting hose 2000..2200 -400..-300 0..300
+    """))
+  expect cart.mark_at(:front, 0, 49, 249) is :missed
+  expect cart.mark_at(:rear, 1999, -50, 249) is :missed
+
+  // The water does get to what's outside a fitting, above it, or in the other half.
+  for (y, z) in [(449, 249), (49, 349), (-50, 249)] {
+    expect cart.mark_at(:front, 0, y, z) is :jetted
+    expect cart.mark_at(:rear, 1999, -y - 1, z) is :jetted
+  }
+}
+
 test "the floor of a narrow gap is jetted only if it's within range" {
   // The brush passes at a height of 2940.
   (floor, expected) = each((1441, Mark.jetted), (1440, Mark.missed))
