@@ -1,5 +1,5 @@
 import ./fleet { Parking, Sketch }
-import ./geometry { Point }
+import ./geometry { Block, Point, Span }
 import ./plan { Plan }
 import ./pressure
 import ./vehicle { Vehicle }
@@ -58,6 +58,52 @@ test "an end isn't jetted through a fitting that is mounted on it" {
   for (y, z) in [(449, 249), (49, 349), (-50, 249)] {
     expect cart.mark_at(:front, 0, y, z) is :jetted
     expect cart.mark_at(:rear, 1999, -y - 1, z) is :jetted
+  }
+}
+
+// The line along which water comes to a cell. It ends in the millimeter of air on the cell's face.
+fn water_line(cell: Cell) -> Block {
+  Point { x, y, z } = cell.center
+  spot = Block { x: Span(x, x + 1), y: Span(y, y + 1), z: Span(z, z + 1) }
+  (leftward, rightward) = (Span(y - 1500, y), Span(y + 1, y + 1501))
+  from_side = if y < 0 { leftward } else { rightward }
+  match cell.face {
+    :left => Block { ..spot, y: leftward }
+    :right => Block { ..spot, y: rightward }
+    :top => Block { ..spot, z: Span(z + 1, z + 1501) }
+    :front => Block { ..spot, x: spot.x.shifted(-1), y: from_side }
+    :rear => Block { ..spot, x: spot.x.shifted(1), y: from_side }
+  }
+}
+
+// A `fitting` line for a hose that is mounted flush on one face of the block.
+fn hose_on(block: Block, face: surface.Face) -> Text {
+  Block { x, y, z } = block
+  left_edge = Block { x, y: Span(y.low, y.low + 100), z }
+  hose = match face {
+    :left => Block { ..block, y: Span(y.low - 100, y.low) }
+    :right => Block { ..block, y: Span(y.high, y.high + 100) }
+    :top => Block { ..left_edge, z: Span(z.high, z.high + 100) }
+    :front => Block { ..left_edge, x: Span(x.low - 100, x.low) }
+    :rear => Block { ..left_edge, x: Span(x.high, x.high + 100) }
+  }
+
+  "fitting hose {[hose.x, hose.y, hose.z].map(it => "{it.low}..{it.high}").join(" ")}"
+}
+
+test "water gets to every jetted cell through open air, wherever a fitting is mounted" (
+  sketch: Sketch,
+  parking: Parking,
+  block: u8,
+) {
+  (body, face) = (sketch.body(), each(surface.Face.all))
+  drawn = fleet.parse("{sketch.description()}\n{hose_on(body[Int(block) % body.size], face)}")
+  solids = body + drawn.fittings.map(fitting => fitting.block)
+  coverage = washed(drawn, parking.position())
+  for index, cell in coverage.cells.value {
+    if coverage.marks[index] is :jetted {
+      expect not solids.any(solid => solid.overlaps(water_line(cell)))
+    }
   }
 }
 

@@ -80,6 +80,14 @@ spec fn is_hidden_from(face: Face, across: Int, up: Int, point: Point, vehicle: 
   }
 }
 
+// A side jet's water runs across an end, so it needs both the surface and the air on it to be free.
+spec fn is_hidden_from_side(face: Face, point: Point, vehicle: Vehicle) -> Bool {
+  side = if point.y < 0 { Face.left } else { Face.right }
+  air = if face is :front { point.x - 1 } else { point.x + 1 }
+  is_hidden_from(side, point.x, point.z, point, vehicle)
+    or is_hidden_from(side, air, point.z, point, vehicle)
+}
+
 // The cell's center is the body's outermost point in the middle of its square. It's shielded just
 // if a fitting hides that point from its face, or from the side whose jets wash it.
 pub spec fn is_true_cell(cell: Cell, vehicle: Vehicle) -> Bool {
@@ -93,9 +101,8 @@ pub spec fn is_true_cell(cell: Cell, vehicle: Vehicle) -> Bool {
     if is_in_line(block, face, across, up) { stand_out(block, face, center).1 <= 0 }
   }
 
-  side = if center.y < 0 { Face.left } else { Face.right }
   is_hidden = is_hidden_from(face, across, up, center, vehicle)
-    or (face is :front | :rear and is_hidden_from(side, center.x, center.z, center, vehicle))
+    or (face is :front | :rear and is_hidden_from_side(face, center, vehicle))
 
   0 <= cell.column < columns_of(vehicle, face)
     and 0 <= cell.row < rows_of(vehicle, face)

@@ -98,7 +98,8 @@ fn look(body: [Block], fittings: [Fitting], face: Face, column: Span, row: Span)
     Span(spot.y.high, spot.y.high + 1500)
   }
 
-  jet_path = if face is :front | :rear { Block { ..spot, y: outward } } else { in_front }
+  spot_and_air = sight_line(face, column, row, Span(depth - 1, depth + 1))
+  jet_path = if face is :front | :rear { Block { ..spot_and_air, y: outward } } else { in_front }
   is_hidden = fittings.any(it => it.block.overlaps(in_front) or it.block.overlaps(jet_path))
   Square { face, spot, is_hidden, symbol: 'X' }
 }
