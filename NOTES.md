@@ -23,7 +23,7 @@
 - Any `move` stops a scan or a wash, even one to where the vehicle already stands. One before a wash is ordered, or after it's done, only changes the position.
 - A cell is judged at its middle. A part of the body that's too thin to cover any cell's middle has no cell, but the brushes still avoid it.
 - No brush faces the front or the rear. The side jets wash those, each its own half.
-- A cell is missed if it's out of every jet's line or range, or a fitting stands straight in front of it within 1500. On the front and the rear, so is one that has a fitting between it and its side jet.
+- A cell is missed if it's out of every jet's line or range, or a fitting stands straight in front of it within 1500. On the front and the rear, so is one that has a fitting between it and its side jet, even a fitting that is mounted flush on that end. A fitting that stands clear of the end, even by 1, hides only the cells straight behind it.
 - The arch stays where a wash or a stop left it, and the next scan starts from there.
 - Nothing is saved, so a restart empties the bay.
 - A connection is closed if it's silent for a minute, or takes a minute to send one request. The wash goes on.

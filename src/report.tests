@@ -23,8 +23,8 @@ test "each map shows a lopsided vehicle's missed cells where they are" {
     section 300 200:400
     fitting beacon 10..100 -300..-200 0..100
     fitting beacon 0..100 -200..-100 200..300
-    fitting beacon -100..0 -200..-100 0..100
-    fitting beacon 300..400 -200..-100 0..100
+    fitting beacon -100..-10 -200..-100 0..100
+    fitting beacon 310..400 -200..-100 0..100
     fitting beacon 10..100 200..300 0..100
     """
   var bay = Gantry()

@@ -101,7 +101,7 @@ fn trace_face(vehicle: Vehicle, face: Face) -> List<Cell> {
       prove is_nearest(nearest, vehicle.body, face, across, up)
       center = face.point(across, up, depth)
       is_shielded = fitting_views.any(view => view.shields(across, up, depth))
-        or (face is :front | :rear and is_shielded_from_side(center, vehicle.fittings))
+        or (face is :front | :rear and is_shielded_from_side(face, center, vehicle.fittings))
       cells.push(Cell { face, column, row, center, is_shielded })
     }
   }
@@ -109,10 +109,15 @@ fn trace_face(vehicle: Vehicle, face: Face) -> List<Cell> {
   cells
 }
 
-// The two ends are jetted from the nearer side, so a fitting beside one is in the way too.
-fn is_shielded_from_side(center: Point, fittings: [Fitting]) -> Bool {
+// The two ends are jetted from the nearer side, and the water runs across them. So a fitting is in
+// the way if it's beside the surface, or in the air on it, as one that's mounted on that end is.
+fn is_shielded_from_side(face: Face, center: Point, fittings: [Fitting]) -> Bool {
   (side, depth) = if center.y < 0 { (Face.left, center.y) } else { (Face.right, -center.y - 1) }
-  fittings.any(fitting => side.view(fitting.block).shields(center.x, center.z, depth))
+  air = if face is :front { center.x - 1 } else { center.x + 1 }
+  fittings.any(fitting => {
+    view = side.view(fitting.block)
+    view.shields(center.x, center.z, depth) or view.shields(air, center.z, depth)
+  })
 }
 
 // Returns, row by row, how deep the body begins behind the middle of each square.
