@@ -84,6 +84,13 @@ test "a vehicle that moves into a brush shows as too much pressure" {
   expect (gantry.pressure_on(2), gantry.pressure_on(11)) == (1000, 5000)
 }
 
+test "a brush that is in feels nothing, even with the vehicle standing across the arch's frame" {
+  var gantry = half_washed_van()
+  gantry.move_vehicle(Position { x: 0, y: each(-2000, 2000) })
+  gantry.run_to_rest()
+  for brush in 0..arch.brush_count { expect gantry.pressure_on(brush) == 0 }
+}
+
 test "a new scan follows the vehicle to where it stands, and keeps the map" {
   var gantry = half_washed_van()
   expect gantry.rescan() fails :not_stopped
