@@ -123,7 +123,9 @@ fn Gantry.is_under_way(self) -> Bool { @visit is some(visit) and visit.stage.is_
 fn Gantry.is_moving(self) -> Bool { @is_under_way() or not @pose.is_retracted() }
 
 pub fn Gantry.pressure_on(self, brush: arch.Brush) -> Int {
-  claim if @is_under_way() { 0 <= result <= 3000 }
+  // Wherever the vehicle stands, only a brush that a move caught out can be pressed too hard.
+  claim result >= 0 and (result <= 3000 or @is_stopped())
+  claim if @pose.extensions[brush] == 0 { result == 0 }
 
   visit = @visit else return 0
   pressure.on_brush(brush, @pose, visit.vehicle.body, visit.position)

@@ -11,7 +11,10 @@ pub fn on_brush(brush: Brush, pose: Pose, body: [Block], position: Position) -> 
     not comes_within(0, block, position, brush, pose.station, pose.extensions[brush] - 60)
   }
 
-  claim if only_bristles_touch { 0 <= result <= 3000 }
+  claim if only_bristles_touch { result <= 3000 }
+
+  // A brush can't be pressed in by more than it stands out.
+  claim 0 <= result <= 50 * pose.extensions[brush]
 
   brush_block = pose.block_of(brush, position)
   var squeeze = 0
