@@ -10,7 +10,7 @@
 ## Rules that must always hold
 1. No brush enters the clearance around a marked fitting.
 2. No brush moves faster than its speed limit.
-3. No brush presses on a standing vehicle harder than its bristles allow.
+3. No brush presses on a vehicle harder than its bristles allow, except while it draws back after a move.
 4. If the vehicle moves, the brushes retract, and the wash stays stopped until a new scan.
 5. Every surface cell is reported as exactly one of brushed, jetted or missed.
 6. The map never calls a cell brushed unless a brush touched it, or jetted unless a jet reached it.
@@ -21,6 +21,7 @@
 - One bad line refuses the whole description. Its `vehicle` line is line 1.
 - A vehicle is in the bay within 500 of the mark lengthwise and 300 sideways. `move` takes up to 1,000,000 either way, and anything more is a bad command.
 - Any `move` stops a scan or a wash, even one to where the vehicle already stands. One before a wash is ordered, or after it's done, only changes the position.
+- A brush that is in reads no pressure, even if the vehicle has been moved across the arch's frame.
 - A cell is judged at its middle. A part of the body that's too thin to cover any cell's middle has no cell, but the brushes still avoid it.
 - No brush faces the front or the rear. The side jets wash those, each its own half.
 - A cell is missed if it's out of every jet's line or range, or a fitting stands straight in front of it within 1500. On the front and the rear, so is one that has a fitting between it and its side jet, even a fitting that is mounted flush on that end. A fitting that stands clear of the end, even by 1, hides only the cells straight behind it.

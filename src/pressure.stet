@@ -21,7 +21,9 @@ pub fn on_brush(brush: Brush, pose: Pose, body: [Block], position: Position) -> 
   for block in body {
     if brush_block.overlaps(block) {
       gap = arch.gap_to(brush, position, block) else panic("a block that it touches is in its line")
-      squeeze = max(squeeze, pose.extensions[brush] - gap)
+
+      // A vehicle that has been moved across the arch's frame leaves a gap below 0.
+      squeeze = max(squeeze, pose.extensions[brush] - max(gap, 0))
     }
   }
 
