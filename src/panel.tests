@@ -133,7 +133,7 @@ pub fn Panel.watch(edit self, before: Poll, poll: Poll) {
   if poll.state == "washing" { @mark(poll) }
 }
 
-fn clearance(fitting: Fitting) -> Int {
+pub fn clearance(fitting: Fitting) -> Int {
   match fitting.kind {
     :mirror => 150
     :beacon => 100

@@ -1,5 +1,6 @@
 import ./fleet { Parking, Sketch }
 import ./geometry { Span }
+import ./panel
 
 expect farthest_path([0, 900, 900, 900, 100, 900]) == [0, 200, 400, 300, 100, 300]
 
@@ -63,6 +64,45 @@ test "brushes never meet each other, even around a very narrow vehicle" {
     blocks = List.filled_by(arch.brush_count, brush => pose.block_of(brush, position))
     for index, block in blocks {
       expect not blocks[..index].any(other => other.overlaps(block))
+    }
+  }
+}
+
+// How far a brush could stand out at a station, if it could get there and back at any speed.
+fn room_at(drawn: Vehicle, position: Position, brush: Brush, station: Station) -> Int {
+  var (low, high) = (0, arch.bank_of(brush).stroke)
+  while low < high {
+    middle = (low + high + 1) / 2
+    whole = passing(brush, station, middle, position)
+    core = passing(brush, station, middle - 60, position)
+    is_blocked = drawn.body.any(block => block.overlaps(core))
+      or drawn.fittings.any(it => it.block.grown(panel.clearance(it)).overlaps(whole))
+    if is_blocked { high = middle - 1 } else { low = middle }
+  }
+
+  low
+}
+
+// The space that a brush takes up from the station before this one to the station after it.
+fn passing(brush: Brush, station: Station, extension: Int, position: Position) -> Block {
+  block = arch.brush_block(brush, station, extension, position)
+  Block { ..block, x: block.x.grown(100) }
+}
+
+test "a brush that faces the body is as far out as it safely can be" (
+  sketch: Sketch,
+  parking: Parking,
+) {
+  (drawn, position) = (sketch.vehicle(), parking.position())
+  poses = Plan(drawn, position).poses
+  for brush in 0..arch.brush_count {
+    rooms = poses.map(pose => room_at(drawn, position, brush, pose.station))
+    for at, pose in poses {
+      line = arch.brush_block(brush, pose.station, 5000, position)
+      if not drawn.body.any(block => block.overlaps(line)) { continue }
+
+      allowed = List.filled_by(rooms.size, other => rooms[other] + 200 * (at - other).abs())
+      expect allowed.min() == pose.extensions[brush]
     }
   }
 }
