@@ -2,10 +2,10 @@
 
 ## Open questions about the spec
 - **What is the "grid of heights and widths"?** Here each row is a section of the vehicle's length, and each entry gives the body's width up to some height. So a body is the same on both sides. Anything that sticks out on one side is marked as a fitting.
-- **What counts as a surface cell?** Here it's a 100 mm square of the body that can be seen from the left, the right, above, the front or the rear. The underside, walls that face each other across a gap, and fittings that aren't also drawn in the grid have no cells.
-- **What if a moving vehicle carries a fitting into a brush?** Brushes have a limited speed, so nothing can prevent that. From the moment of the move the arch stands still and the brushes only draw back.
-- **What keeps water off the front and the rear?** The side jets wash those, so here a fitting beside a cell hides it, as does one straight in front of it. Where it's in doubt, the map says missed.
-- **Who may give orders?** The spec names no accounts, so anyone who can reach the port may do anything.
+- **What counts as a surface cell?** Here it's a 100 mm square of the body that can be seen from the left, the right, above, the front or the rear. The underside, walls that face each other across a gap, and fittings that aren't also drawn in the grid have no cells. Nor has a deck under a canopy. So a truck with a gap behind its cab can finish with `missed 0`, though no brush touched the gap's walls. They could have cells and maps of their own.
+- **What if a moving vehicle carries a fitting into a brush?** Brushes have a limited speed, so nothing can prevent that. From the moment of the move the arch stands still and the brushes only draw back. That can take 12.5 seconds, and the poll doesn't show that a fitting was hit, since only the body gives a pressure. Nor does it show a vehicle that has been moved across the arch's frame. A poll could report such collisions.
+- **What keeps water off the front and the rear?** The side jets wash those, so here a fitting beside a cell hides it, as does one straight in front of it. Where it's in doubt, the map says missed. So a mirror that hangs 900 ahead of the nose leaves the cells behind it missed, though the side jet has a clear line to them. They could be called jetted.
+- **Who may give orders?** The spec names no accounts, so anyone who can reach the port may do anything, including moving or removing a vehicle that another panel is washing.
 
 ## Rules that must always hold
 1. No brush enters the clearance around a marked fitting.

@@ -81,12 +81,13 @@ In an empty bay, all but `vehicle` and `poll` give `no_vehicle`. After `bad_comm
 ## What's proved, and what's tested
 
 **Proved of the simulated gantry,** for every vehicle that it admits and any order of commands:
-- During a scan or a wash, no brush is inside a fitting's clearance or more than 60 mm into the body, and no pressure reads over 3000 Pa. The clearances hold between ticks too. This is about the vehicle that was admitted, where the last move put it.
+- During a scan or a wash, no brush is inside a fitting's clearance or more than 60 mm into the body. The clearances hold between ticks too. This is about the vehicle that was admitted, where the last move put it.
+- Wherever the vehicle stands, a pressure reads over 3000 Pa only while that brush draws back after a move. A brush that is in reads 0.
 - No brush moves more than 200 mm in a tick, and nothing but a tick moves one. Catching up with the clock is the same as running every tick.
 - A move during a scan or a wash always stops it. The arch then stands still and every brush retracts at full speed. It stays stopped, with its jets off and its maps as they were, until a new scan starts or the vehicle leaves. A moving vehicle can still run into a brush that isn't in yet.
 - Each square of a face that has some of the body behind its middle has exactly one cell, and no other square has any. Every cell has exactly one mark, and the three counts are the counts of those marks.
 - Cells start as missed. A tick marks one as brushed only if a brush of its own bank is on its middle, where the vehicle then stands. It marks one as jetted only if a jet of that bank is on, has it in range, and no fitting is in the way. No mark gets worse until a new `wash`.
-- What a brush is on as it washes is marked brushed, and what a jet reaches is never left missed. That the brushes go out as far as they safely can is only tested.
+- What a brush is on as it washes is marked brushed, and what a jet reaches is never left missed, unless it's on the front or the rear with a fitting straight in front of it. That the brushes go out as far as they safely can is only tested.
 - `vehicle`, `wash`, `move`, `scan` and `leave` are accepted in just the states that allow them.
 
 **Proved of what's read and written:**
