@@ -44,7 +44,7 @@ map left 50 20
 
 ## The protocol
 
-Requests are lines of text. A reply is any lines of data, and then `ok` or `error CODE`. There is one bay, which all connections share. Lengths are whole millimeters: x runs back from the vehicle's nose, y to the right of its center line, and z up from the floor.
+Requests are lines of text. A reply is any lines of data, and then `ok` or `error CODE`. There is one bay, which all connections share, and any panel may give any order, even to move a vehicle that another is washing. Lengths are whole millimeters: x runs back from the vehicle's nose, y to the right of its center line, and z up from the floor.
 
 | Request | What it does | Errors |
 |-|-|-|
@@ -59,7 +59,7 @@ Requests are lines of text. A reply is any lines of data, and then `ok` or `erro
 In an empty bay, all but `vehicle` and `poll` give `no_vehicle`. After `bad_command`, `too_long` or `server_full`, the connection closes.
 
 **A description** has two kinds of line:
-- `section LENGTH HEIGHT:WIDTH …` adds a row of the grid behind the last one. Each pair gives the body's width up to that height, so `300:0 1100:1800` is open below 300, and 1800 wide from there to 1100.
+- `section LENGTH HEIGHT:WIDTH …` adds a row of the grid behind the last one. Each pair gives the body's width up to that height, so `300:0 1100:1800` is open below 300, and 1800 wide from there to 1100. A body is the same on both sides, except that an odd millimeter of width goes on the right. So mark anything that sticks out on one side as a fitting.
 - `fitting KIND X..X Y..Y Z..Z` marks a box. Brushes stay 150 from a `mirror`, 100 from a `beacon` and 300 from a `hose`.
 
 **A poll** has these lines. An empty bay has no `vehicle` or `cells`.
@@ -70,7 +70,11 @@ In an empty bay, all but `vehicle` and `poll` give `no_vehicle`. After `bad_comm
     brush BANK SLOT EXTENSION PRESSURE JET 24 of these, as in "brush left 2 1610 3000 off"
     cells brushed N jetted N missed N      a cell is missed until something washes it
 
-**A map** is `map FACE COLUMNS ROWS`, and then a character for each 100 mm square. Both sides and the top have the nose in the first column, and both ends have the vehicle's left there. The first row is the highest, or on the top, the rightmost.
+Cells are the 100 mm squares of the body that can be seen from the five sides. So `missed 0` says nothing of the walls across a gap, a deck under a canopy, or the underside.
+
+A vehicle that has been moved across the arch's frame isn't reported. A panel can see that from its position.
+
+**A map** is `map FACE COLUMNS ROWS`, and then a character for each 100 mm square. Both sides and the top have the nose in the first column, and both ends have the vehicle's left there. The first row is the highest, or on the top, the rightmost. On the front and the rear, a cell that's up to 1500 behind a fitting stays missed, even where the side jet has a clear line to it.
 
 ## The machine
 
