@@ -62,15 +62,21 @@ In an empty bay, all but `vehicle` and `poll` give `no_vehicle`. After `bad_comm
 - `section LENGTH HEIGHT:WIDTH …` adds a row of the grid behind the last one. Each pair gives the body's width up to that height, so `300:0 1100:1800` is open below 300, and 1800 wide from there to 1100. A body is the same on both sides, except that an odd millimeter of width goes on the right. So mark anything that sticks out on one side as a fitting.
 - `fitting KIND X..X Y..Y Z..Z` marks a box. Brushes stay 150 from a `mirror`, 100 from a `beacon` and 300 from a `hose`.
 
-**A poll** has these lines. An empty bay has no `vehicle` or `cells`.
+**A poll** has these lines. An empty bay has no `vehicle`, `cells` or `collision`.
 
     state STATE                            empty, parked, scanning, washing, retracting, stopped or done
     vehicle NAME X Y                       where it stands
     arch X                                 measured from the mark
     brush BANK SLOT EXTENSION PRESSURE JET 24 of these, as in "brush left 2 1610 3000 off"
     cells brushed N jetted N missed N      a cell is missed until something washes it
+    collision N KIND HOW                   one for each fitting that has collided, as in "collision 1 mirror hit"
 
 Cells are the 100 mm squares of the body that can be seen from the five sides. So `missed 0` says nothing of the walls across a gap, a deck under a canopy, or the underside.
+
+**A collision** comes from a `move` that carries a fitting into a brush that's out, even one that's already drawing back. A move is a jump, so only the place where it ends counts.
+- N counts the description's `fitting` lines from 1, and the lines come in that order.
+- HOW is `hit` if a brush overlaps the fitting's box, or else `near` if one overlaps its clearance, which is that box grown on all six sides. A brush fills everything from the frame to its tip, and faces that only touch don't overlap.
+- The line stays until the vehicle leaves, through later moves, scans and washes. `near` can become `hit`, but never the reverse. A collision changes nothing else.
 
 A vehicle that has been moved across the arch's frame isn't reported. A panel can see that from its position.
 

@@ -1,6 +1,7 @@
 // The wash bay's state, and the rules for changing it. Nothing here uses a port: time is a count of
 // ticks, which the caller supplies.
 import ./arch { Jets, Pose, Position }
+import ./collision { Collision }
 import ./coverage { Coverage }
 import ./outline { is_outline }
 import ./plan { Plan }
@@ -37,6 +38,7 @@ pub fn Stage.is_under_way(self) -> Bool {
 pub data Visit {
   vehicle: Frozen<Vehicle>,
   coverage: Coverage,
+  collisions: List<Collision?>,  // the worst that each fitting has had
   position: Position = Position {},
   stage: Stage = :parked,
 }
@@ -141,7 +143,11 @@ pub fn Gantry.admit(edit self, take vehicle: Frozen<Vehicle>) {
   }
 
   if @visit is not none { fail Refusal.occupied }
-  @visit = Visit { coverage: Coverage(Frozen.of(surface.trace(vehicle.value))), vehicle }
+  @visit = Visit {
+    coverage: Coverage(Frozen.of(surface.trace(vehicle.value))),
+    collisions: List.filled(vehicle.fittings.size, none),
+    vehicle,
+  }
 }
 
 pub fn Gantry.release(edit self) {
@@ -210,7 +216,16 @@ pub fn Gantry.move_vehicle(edit self, position: Position) {
   edit visit = @visit else fail Refusal.no_vehicle
   if visit.stage.is_under_way() { visit.stage = :stopped }
   visit.position = position
+  visit.record_collisions(@pose)
   @jets = arch.jets_off
+}
+
+// Only a move needs this. A wash keeps clear of every fitting, and a stopped brush only draws back.
+fn Visit.record_collisions(edit self, pose: Pose) {
+  for index, fitting in @vehicle.fittings {
+    found = collision.judge(fitting, pose, @position) else continue
+    if @collisions[index] != :hit { @collisions[index] = found }
+  }
 }
 
 // Runs every tick up to `now`. Those in which nothing moves cost nothing.

@@ -242,3 +242,115 @@ test "a panel that watches any vehicle's wash sees the rules kept, and draws the
     expect follow(edit watcher, edit clock, 30_000).state == "done"
   })
 }
+
+// README.md's van, which has one mirror.
+const describe_readme_van = """
+  vehicle van-7
+  section 1000 300:0 1100:1800
+  section 4000 300:0 2000:1900
+  fitting mirror 1100..1200 -1200..-950 1300..1600
+  fitting beacon 2500..2700 -100..100 2000..2200
+  end
+  """
+
+// Washes that van until the arch is at `x`, and returns the time of that tick.
+fn wash_van_to(x: Int) -> Int {
+  var clock = checkpoint().at
+  expect send("a", "{describe_readme_van}\nwash\n") == "ok\nok\n"
+  loop {
+    poll = poll_next_tick(edit clock)
+    if poll.state == "washing" and poll.arch == x { return clock }
+  }
+}
+
+// Gives orders that have to succeed, and returns what a poll then has between `cells` and `ok`.
+fn collisions_after(orders: Str) -> Text {
+  reply = send("a", "{orders}poll\n")
+  expect reply.starts_with("{"ok\n".repeat(orders.count("\n"))}state ")
+  from_cells = reply.cut_text("\ncells ").1 else panic("the poll has no cells")
+  from_cells.cut('\n').1?.strip_suffix("ok\n") else panic("the poll has no end")
+}
+
+fn current_state() -> Text { panel.read_poll(send("a", "poll\n")).state }
+
+const mirror_hit = "collision 1 mirror hit\n"
+const mirror_near = "collision 1 mirror near\n"
+
+test "a collision stays in the poll until the vehicle leaves" with scenarios {
+  with_server(() => {
+    _ = wash_van_to(1700)
+    expect collisions_after("move 500 0\n") == mirror_hit
+
+    for (orders, state) in [("", "stopped"), ("scan\n", "done"), ("wash\n", "done")] {
+      expect collisions_after(orders) == mirror_hit
+      for _ in 0..12 {
+        wait(10s)
+        expect collisions_after("") == mirror_hit
+      }
+
+      expect current_state() == state
+    }
+
+    expect send("a", "leave\n{describe_readme_van}\n") == "ok\nok\n"
+    expect collisions_after("") == ""
+  })
+}
+
+test "a move is judged where it ends, and faces that only touch don't overlap" with scenarios {
+  (x, expected) =
+    each((250, ""), (251, mirror_near), (400, mirror_near), (401, mirror_hit), (5000, ""))
+  with_server(() => {
+    _ = wash_van_to(1700)
+    expect collisions_after("move {x} 0\n") == expected
+  })
+}
+
+test "near can become hit, but never the reverse" with scenarios {
+  with_server(() => {
+    _ = wash_van_to(1700)
+    expect collisions_after("move 300 0\n") == mirror_near
+    for x in [500, 300, 0] { expect collisions_after("move {x} 0\n") == mirror_hit }
+  })
+}
+
+test "collisions come in the order of the description's fittings" with scenarios {
+  with_server(() => {
+    _ = wash_van_to(2200)
+    expect collisions_after("move -500 0\n") == "collision 2 beacon hit\n"
+    expect collisions_after("move 800 0\n") == "{mirror_near}collision 2 beacon hit\n"
+  })
+}
+
+test "nothing collides with brushes that are in, even across the frame" with scenarios {
+  with_server(() => {
+    _ = wash_van_to(1700)
+    expect collisions_after("move 0 0\n") == ""
+    wait(13s)
+    expect current_state() == "stopped"
+    expect collisions_after("move 500 0\n") == ""
+    expect collisions_after("move 500 -1400\n") == ""
+  })
+}
+
+test "a move is judged against brushes that are drawing back, as they then stand" with scenarios {
+  (ticks, extension, expected) = each((2, 1150, ""), (1, 1350, mirror_hit))
+  with_server(() => {
+    clock = wash_van_to(1700)
+    expect collisions_after("move 0 0\n") == ""
+
+    // No poll comes between, so the move itself has to bring the brushes up to date.
+    wait(Duration.from_ms(clock + 500 * ticks - checkpoint().at))
+    expect collisions_after("move 500 0\n") == expected
+    brushes = panel.read_poll(send("a", "poll\n")).brushes
+    expect (brushes[2].extension, brushes[3].extension) == (extension, extension)
+  })
+}
+
+test "of several panels' moves at once, the worst collision is kept" with scenarios {
+  with_server(() => {
+    _ = wash_van_to(1700)
+    orders = ["move 300 0\n", "move 500 0\n", "move 0 0\n"]
+    _ = simulate(only: [], () => tasks.map_index(3, i => send("panel-{i}", orders[i])))
+    expect collisions_after("") == mirror_hit
+  })
+}

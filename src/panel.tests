@@ -5,7 +5,16 @@ import ./surface { Face }
 import ./vehicle { Fitting }
 
 pub data Reading { bank: Text, slot: Int, extension: Int, pressure: Int, is_jetting: Bool }
-pub data Poll { state: Text, x: Int, y: Int, arch: Int, brushes: List<Reading>, cells: Text }
+
+pub data Poll {
+  state: Text,
+  x: Int,
+  y: Int,
+  arch: Int,
+  brushes: List<Reading>,
+  cells: Text,
+  collisions: List<Text> = [],
+}
 
 fn number(word: Str) -> Int { word.to_int() else panic("{word} isn't a number") }
 
@@ -24,6 +33,7 @@ pub fn read_poll(reply: Str) -> Poll {
         is_jetting: jet == "on",
       })
       ["cells", ..] => poll.cells = line
+      ["collision", ..] => poll.collisions.push(line)
       else => expect line == "ok"
     }
   }

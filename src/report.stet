@@ -30,6 +30,17 @@ pub fn poll(gantry: Gantry) -> Text {
   if gantry.visit is some(visit) {
     tally = visit.coverage.tally()
     lines.add("cells brushed {tally.brushed} jetted {tally.jetted} missed {tally.missed}\n")
+    lines.add(collision_lines(visit))
+  }
+
+  lines
+}
+
+fn collision_lines(visit: Visit) -> Text {
+  var lines = ""
+  for index, fitting in visit.vehicle.fittings {
+    collision = visit.collisions[index] else continue
+    lines.add("collision {index + 1} {fitting.kind.name} {collision.name}\n")
   }
 
   lines
