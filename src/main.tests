@@ -212,6 +212,13 @@ fn follow(edit watcher: Panel, edit clock: Int, stop_x: Int) -> Poll {
   poll
 }
 
+// Returns a poll from after each move. They're sent together, so that no tick comes between them.
+fn move_in_one_tick(places: [(Int, Int)]) -> List<Poll> {
+  reply = send("a", places.map(((x, y)) => "move {x} {y}\npoll\n").join(""))
+  expect reply.count("ok\n") == 2 * places.size
+  reply.split_text("ok\n").filter(part => part != "").map(part => panel.read_poll(part))
+}
+
 test "a panel that watches any vehicle's wash sees the rules kept, and draws the same maps" (
   sketch: Sketch,
   first: Parking,
@@ -226,10 +233,11 @@ test "a panel that watches any vehicle's wash sees the rules kept, and draws the
 
     var poll = follow(edit watcher, edit clock, Int(distance) % sketch.vehicle().length)
     expect (poll.x, poll.y) == (from.x, from.y)
-    expect send("a", "move {to.x} {to.y}\n") == "ok\n"
+    watcher.watch_move(move_in_one_tick([(to.x, to.y)])[0])
 
     while poll.state != "stopped" {
       next = poll_next_tick(edit clock)
+      expect next.collisions == watcher.collision_lines()
       expect next.brushes.map(brush => (brush.extension, brush.is_jetting))
         == poll.brushes.map(brush => (max(brush.extension - 200, 0), false))
       expect next.state
@@ -308,16 +316,18 @@ test "a move is judged where it ends, and faces that only touch don't overlap" w
 test "near can become hit, but never the reverse" with scenarios {
   with_server(() => {
     _ = wash_van_to(1700)
-    expect collisions_after("move 300 0\n") == mirror_near
-    for x in [500, 300, 0] { expect collisions_after("move {x} 0\n") == mirror_hit }
+    polls = move_in_one_tick([(300, 0), (500, 0), (300, 0), (0, 0)])
+    expect polls[0].collisions == ["collision 1 mirror near"]
+    for poll in polls[1..] { expect poll.collisions == ["collision 1 mirror hit"] }
   })
 }
 
 test "collisions come in the order of the description's fittings" with scenarios {
   with_server(() => {
     _ = wash_van_to(2200)
-    expect collisions_after("move -500 0\n") == "collision 2 beacon hit\n"
-    expect collisions_after("move 800 0\n") == "{mirror_near}collision 2 beacon hit\n"
+    polls = move_in_one_tick([(-500, 0), (800, 0)])
+    expect polls[0].collisions == ["collision 2 beacon hit"]
+    expect polls[1].collisions == ["collision 1 mirror near", "collision 2 beacon hit"]
   })
 }
 

@@ -60,7 +60,12 @@ fn Poll.space(self, brush: Reading, distance: Int) -> Block {
 // One character of a map. `spot` is the millimeter of the body that it stands for.
 data Square { face: Face, spot: Block?, is_hidden: Bool, symbol: Char }
 
-pub type Panel { body: List<Block>, fittings: List<Fitting>, maps: List<List<List<Square>>> }
+pub type Panel {
+  body: List<Block>,
+  fittings: List<Fitting>,
+  maps: List<List<List<Square>>>,
+  brush_spaces: List<Block> = [],  // wherever a brush was as a move ended, in the vehicle's frame
+}
 
 // The middles of the squares that it takes to get from 0 to `size`.
 fn middles(size: Int) -> List<Span> {
@@ -126,6 +131,7 @@ fn sight_line(face: Face, column: Span, row: Span, depth: Span) -> Block {
 
 // Checks one tick of a scan or a wash, and marks what it washed.
 pub fn Panel.watch(edit self, before: Poll, poll: Poll) {
+  expect poll.collisions == @collision_lines()
   for index, brush in poll.brushes {
     expect (brush.extension - before.brushes[index].extension).abs() <= 200
     expect poll.state == "washing" or (brush.extension == 0 and not brush.is_jetting)
@@ -141,6 +147,27 @@ pub fn Panel.watch(edit self, before: Poll, poll: Poll) {
   }
 
   if poll.state == "washing" { @mark(poll) }
+}
+
+// Checks the poll that comes right after a move.
+pub fn Panel.watch_move(edit self, poll: Poll) {
+  for brush in poll.brushes {
+    if brush.extension > 0 { @brush_spaces.push(poll.space(brush, brush.extension)) }
+  }
+
+  expect poll.collisions == @collision_lines()
+}
+
+pub fn Panel.collision_lines(self) -> List<Text> {
+  var lines = List<Text>()
+  for index, fitting in @fittings {
+    if @brush_spaces.any(space => space.overlaps(fitting.block.grown(clearance(fitting)))) {
+      how = if @brush_spaces.any(space => space.overlaps(fitting.block)) { "hit" } else { "near" }
+      lines.push("collision {index + 1} {fitting.kind.name} {how}")
+    }
+  }
+
+  lines
 }
 
 pub fn clearance(fitting: Fitting) -> Int {

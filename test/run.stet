@@ -37,14 +37,16 @@ fn largest_vehicle() -> Text {
   request + "end"
 }
 
-fn poll_until(panel: net.Conn, state: Str) -> Text {
+fn poll_until(panel: net.Conn, state: Str) -> Text { poll_for(panel, "state {state}\n") }
+
+fn poll_for(panel: net.Conn, wanted: Str) -> Text {
   for _ in 0..3000 {
     reply = ask(panel, "poll")
-    if reply.starts_with("state {state}\n") { return reply }
+    if reply.contains(wanted) { return reply }
     _ = tasks.sleep(10ms)
   }
 
-  panic("the gantry was never {state}")
+  panic("no poll had {wanted}")
 }
 
 fn wash_largest_vehicle(port: net.Port) {
@@ -69,6 +71,17 @@ fn wash_largest_vehicle(port: net.Port) {
   }
 }
 
+// Moves the largest vehicle so that its hoses lie in the way of the left brushes.
+fn hit_every_hose(port: net.Port) {
+  panel = net.connect("127.0.0.1", port)
+  _ = ask(panel, "wash")
+  _ = poll_for(panel, " 3000 off\n")  // The brushes are on the body.
+  _ = ask(panel, "move 0 -4000")
+
+  lines = List.filled_by(100, hose => "collision {hose + 1} hose hit\n").join("")
+  if not poll_until(panel, "stopped").ends_with("{lines}ok\n") { panic("a hose isn't reported") }
+}
+
 fn poll_from_many_panels(port: net.Port) {
   var panels = List<net.Conn>()
   for _ in 0..100 { panels.push(net.connect("127.0.0.1", port)) }
@@ -87,6 +100,7 @@ fn main() {
   if Exec.stream(server, :output)?.next() is none { panic("the server didn't start") }
 
   wash_largest_vehicle(port)
+  hit_every_hose(port)
   poll_from_many_panels(port)
 
   // On Windows, :term is a kill.
