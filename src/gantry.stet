@@ -6,7 +6,9 @@ import ./coverage { Coverage }
 import ./outline { is_outline }
 import ./plan { Plan }
 import ./pressure
-import ./safety { are_off, fits_bay, has_retracted, is_retracted, is_safe, keeps_speed }
+import ./safety {
+  after_move, are_off, fits_bay, has_retracted, is_reported, is_retracted, is_safe, keeps_speed,
+}
 import ./surface
 import ./vehicle { Vehicle }
 
@@ -60,6 +62,16 @@ pub type Gantry {
   // The marks are for this vehicle's surface cells: all of them, and each one once.
   claim if @visit is some(visit) { is_outline(visit.coverage.cells.value, visit.vehicle.value) }
 
+  // Whenever a brush is on a fitting or in its clearance, that's on record.
+  claim if @visit is some(visit) { visit.reports_collisions(@pose) }
+
+  // Only a move changes that record, until the vehicle leaves.
+  claim every method except [move_vehicle, release] {
+    if (old @visit) is some(before) {
+      @visit is some(visit) and visit.collisions == before.collisions
+    }
+  }
+
   // Only time moves the machine.
   claim every method except [tick, tick_until, advance_to] { @pose == old @pose }
 
@@ -112,6 +124,12 @@ spec fn Visit.suits(self, plan: Plan) -> Bool {
   @position.is_in_bay() and plan.is_safe_for(@vehicle.value, @position)
 }
 
+spec fn Visit.reports_collisions(self, pose: Pose) -> Bool {
+  @collisions.size == @vehicle.fittings.size and every index, fitting in @vehicle.fittings {
+    is_reported(@collisions[index], fitting, pose, @position)
+  }
+}
+
 pub spec fn Gantry.is_stopped(self) -> Bool { @visit is some(visit) and visit.stage is :stopped }
 
 spec fn Gantry.keeps_marks(self, earlier: Gantry) -> Bool {
@@ -140,6 +158,7 @@ pub fn Gantry.admit(edit self, take vehicle: Frozen<Vehicle>) {
     @visit is some(visit)
       and visit.vehicle == old vehicle
       and visit.position == Position { x: 0, y: 0 }
+      and visit.collisions.all(record => record is none)
   }
 
   if @visit is not none { fail Refusal.occupied }
@@ -212,6 +231,18 @@ pub fn Gantry.move_vehicle(edit self, position: Position) {
   claim succeeds == (old @visit is not none)
   claim if (old self).is_under_way() { succeeds and @is_stopped() and @jets == arch.jets_off }
   claim if succeeds { @visit is some(visit) and visit.position == position }
+
+  // The record gains just what the brushes do to each fitting where the move ends.
+  claim if (old @visit) is some(before) {
+    @visit is some(visit) and every index, fitting in before.vehicle.fittings {
+      visit.collisions[index] == after_move(before.collisions[index], fitting, @pose, position)
+    }
+  }
+
+  // There's no false alarm while the brushes are in, wherever the vehicle goes.
+  claim if (old @visit) is some(before) and is_retracted(@pose) {
+    @visit is some(visit) and visit.collisions == before.collisions
+  }
 
   edit visit = @visit else fail Refusal.no_vehicle
   if visit.stage.is_under_way() { visit.stage = :stopped }

@@ -1,9 +1,10 @@
 // The terms that the safety claims use. They describe the machine a second time, in the bay's frame
 // and with README.md's own numbers, so that a slip in the planner's geometry can't hide here too.
 import ./arch { Brush, Jets, Pose, Position }
+import ./collision { Collision }
 import ./geometry { Block, Point }
 import ./surface { Cell }
-import ./vehicle { FittingKind, Vehicle }
+import ./vehicle { Fitting, FittingKind, Vehicle }
 
 pub spec fn clearance(kind: FittingKind) -> Int {
   match kind {
@@ -114,6 +115,73 @@ pub spec fn is_safe(pose: Pose, vehicle: Vehicle, position: Position) -> Bool {
   every brush in 0..24 {
     is_clear(vehicle, position, brush, pose.station, pose.extensions[brush])
   }
+}
+
+// Whether some of the brush is inside the block, once that has grown by `margin` on every side.
+pub spec fn is_inside(
+  margin: Int,
+  block: Block,
+  position: Position,
+  brush: Brush,
+  pose: Pose,
+) -> Bool {
+  front = block.x.low + position.x - margin
+  back = block.x.high + position.x + margin
+  left = block.y.low + position.y - margin
+  right = block.y.high + position.y + margin
+  bottom = block.z.low - margin
+  top = block.z.high + margin
+
+  axis = axis_of(brush, pose.station)
+  extension = pose.extensions[brush]
+  if extension == 0 or back <= axis - 100 or axis + 100 <= front { return false }
+
+  if brush < 9 {
+    bottom < 500 * (brush + 1) and 500 * brush < top and left < extension - 2500 and -2500 < right
+  } else if brush < 18 {
+    bottom < 500 * (brush - 8)
+      and 500 * (brush - 9) < top
+      and 2500 - extension < right
+      and left < 2500
+  } else {
+    left < 500 * (brush - 20)
+      and 500 * (brush - 21) < right
+      and 5000 - extension < top
+      and bottom < 5000
+  }
+}
+
+pub spec fn is_hit(fitting: Fitting, pose: Pose, position: Position) -> Bool {
+  any brush in 0..24 { is_inside(0, fitting.block, position, brush, pose) }
+}
+
+// A brush is in the fitting's clearance, and perhaps on the fitting too.
+pub spec fn is_crowded(fitting: Fitting, pose: Pose, position: Position) -> Bool {
+  any brush in 0..24 {
+    is_inside(clearance(fitting.kind), fitting.block, position, brush, pose)
+  }
+}
+
+// The record of a fitting owns up to whatever a brush is doing to it in this pose.
+pub spec fn is_reported(
+  record: Collision?,
+  fitting: Fitting,
+  pose: Pose,
+  position: Position,
+) -> Bool {
+  (record == :hit or not is_hit(fitting, pose, position))
+    and (record is not none or not is_crowded(fitting, pose, position))
+}
+
+// What the record of a fitting has to be, after a move that ends at `position`.
+pub spec fn after_move(
+  record: Collision?,
+  fitting: Fitting,
+  pose: Pose,
+  position: Position,
+) -> Collision? {
+  if record == :hit or is_hit(fitting, pose, position) { return :hit }
+  if record == :near or is_crowded(fitting, pose, position) { :near } else { none }
 }
 
 pub spec fn fits_bay(position: Position) -> Bool {
