@@ -1,5 +1,5 @@
-// What a map's text has to be, for the claim on `report.map`. outline.stet says which part of the
-// vehicle each row and column stands for.
+// What a map and a poll's collision lines have to be, for the claims in report.stet. outline.stet
+// says which part of the vehicle each row and column of a map stands for.
 import ./coverage { Coverage }
 import ./gantry { Visit }
 import ./outline { columns_of, is_in_square, rows_of }
@@ -32,4 +32,17 @@ pub spec fn drawn_down_to(visit: Visit, face: Face, row: Int) -> [u8] {
 
   if row >= rows_of(visit.vehicle.value, face) { return [] }
   drawn_down_to(visit, face, row + 1) + drawn_row(visit, face, row) + "\n"
+}
+
+// A line for each of the first `count` fittings that has collided, numbered from 1.
+pub spec fn listed_collisions(visit: Visit, count: Int) -> [u8] {
+  decreases count
+
+  fitting = visit.vehicle.fittings.get(count - 1) else return []
+  record = visit.collisions.get(count - 1) else return []
+  listed_collisions(visit, count - 1) + match record {
+    some(:hit) => "collision {count} {fitting.kind.name} hit\n"
+    some(:near) => "collision {count} {fitting.kind.name} near\n"
+    none => ""
+  }
 }

@@ -1,6 +1,6 @@
 // Writes the lines of data that come before a reply's `ok`.
 import ./arch { Brush }
-import ./drawing { drawn_down_to, drawn_row, heading, symbol_at }
+import ./drawing { drawn_down_to, drawn_row, heading, listed_collisions, symbol_at }
 import ./gantry { Gantry, Refusal, Visit }
 import ./outline { columns_of, is_in_square, rows_of }
 import ./surface { Face }
@@ -18,6 +18,13 @@ fn state_name(gantry: Gantry) -> Text {
 
 pub fn poll(gantry: Gantry) -> Text {
   claim never panics
+
+  // The count of missed cells is followed by the collisions, and by nothing else.
+  claim if gantry.visit is some(visit) {
+    result.ends_with(
+      " missed {visit.coverage.tally().missed}\n" + listed_collisions(visit, visit.collisions.size)
+    )
+  }
 
   var lines = "state {state_name(gantry)}\n"
   if gantry.visit is some(visit) {
@@ -37,8 +44,13 @@ pub fn poll(gantry: Gantry) -> Text {
 }
 
 fn collision_lines(visit: Visit) -> Text {
+  proved require visit.collisions.size == visit.vehicle.fittings.size
+  claim result == listed_collisions(visit, visit.collisions.size)
+
   var lines = ""
   for index, fitting in visit.vehicle.fittings {
+    invariant lines == listed_collisions(visit, index)
+
     collision = visit.collisions[index] else continue
     lines.add("collision {index + 1} {fitting.kind.name} {collision.name}\n")
   }
