@@ -95,6 +95,7 @@ A vehicle that has been moved across the arch's frame isn't reported. A panel ca
 - Wherever the vehicle stands, a pressure reads over 3000 Pa only while that brush draws back after a move. A brush that is in reads 0.
 - No brush moves more than 200 mm in a tick, and nothing but a tick moves one. Catching up with the clock is the same as running every tick.
 - A move during a scan or a wash always stops it. The arch then stands still and every brush retracts at full speed. It stays stopped, with its jets off and its maps as they were, until a new scan starts or the vehicle leaves. A moving vehicle can still run into a brush that isn't in yet.
+- Whenever a brush that's out is on a fitting, that fitting is on record as `hit`, and whenever one is in its clearance, as `near` or `hit`. A vehicle arrives with no collisions. A move adds just those at the place where it ends, so none if the brushes are in, and never turns `hit` into `near`. Nothing else changes the record until the vehicle leaves.
 - Each square of a face that has some of the body behind its middle has exactly one cell, and no other square has any. Every cell has exactly one mark, and the three counts are the counts of those marks.
 - Cells start as missed. A tick marks one as brushed only if a brush of its own bank is on its middle, where the vehicle then stands. It marks one as jetted only if a jet of that bank is on, has it in range, and no fitting is in the way. No mark gets worse until a new `wash`.
 - What a brush is on as it washes is marked brushed, and what a jet reaches is never left missed, unless it's on the front or the rear with a fitting straight in front of it. That the brushes go out as far as they safely can is only tested.
@@ -103,11 +104,12 @@ A vehicle that has been moved across the arch's frame isn't reported. A panel ca
 **Proved of what's read and written:**
 - If a description is accepted, the vehicle has every fitting and section that its lines give, with their numbers, and nothing else. No line is dropped as a description is read, and the gantry is given the vehicle that was parsed. Which descriptions are accepted is only tested.
 - A `move` that succeeds gives the gantry the two numbers on its line, and no command but `scan` asks it to restart a stopped wash.
+- A poll ends with its count of missed cells, and then one line for each fitting that has a collision on record, in order, with its number, its kind and `hit` or `near`.
 - A map's text has each cell's mark in that cell's square, and a dot in every other, facing the way that's described above.
 - Parsing a description, admitting a vehicle, `wash`, `move`, `scan`, a tick, and writing a poll or a map can't panic, unless memory or time runs out.
 
-The claims describe the machine, a description and a map a second time, in src/safety.stet, src/description.stet, src/outline.stet and src/drawing.stet. So a change to one of those rules has to be made there too.
+The claims describe the machine, a description, a map and the collision lines a second time, in src/safety.stet, src/description.stet, src/outline.stet and src/drawing.stet. So a change to one of those rules has to be made there too.
 
-**Only tested:** telling the commands apart, the loop that passes each request and its description on and sends the reply, which error a refusal gives, the text of a poll, the exact pressure readings, that a jet is off unless it has a cell to wash, that a wash comes to its end, timing, and several panels acting at once. In one test a panel describes generated vehicles over the protocol, polls every tick of a wash that's stopped and restarted, and checks the replies against maps that it draws for itself.
+**Only tested:** telling the commands apart, the loop that passes each request and its description on and sends the reply, which error a refusal gives, the rest of a poll's text, that a collision changes nothing else, the exact pressure readings, that a jet is off unless it has a cell to wash, that a wash comes to its end, timing, and several panels acting at once. In one test a panel describes generated vehicles over the protocol, polls every tick of a wash that's stopped and restarted, and checks the replies against maps and collisions that it works out for itself.
 
 None of these rules rests on a check at run time.
