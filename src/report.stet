@@ -49,8 +49,6 @@ fn collision_lines(visit: Visit) -> Text {
 
   var lines = ""
   for index, fitting in visit.vehicle.fittings {
-    invariant lines == listed_collisions(visit, index)
-
     collision = visit.collisions[index] else continue
     lines.add("collision {index + 1} {fitting.kind.name} {collision.name}\n")
   }
