@@ -6,12 +6,15 @@ None.
 ## Rules that must always hold
 1. No brush enters the clearance around a marked fitting.
 2. No brush moves faster than its speed limit.
-3. No brush presses on a vehicle harder than its bristles allow, except while it draws back after a move.
-4. If the vehicle moves, the brushes retract, and the wash stays stopped until a new scan.
+3. No brush presses on a vehicle harder than its bristles allow, except after a move, while it draws back or is jammed.
+4. If the vehicle moves, the brushes that aren't jammed retract, and the wash stays stopped until a new scan.
 5. Every surface cell is reported as exactly one of brushed, jetted or missed.
-6. The map never calls a cell brushed unless a brush touched it, or jetted unless a jet reached it.
+6. The map never calls a cell brushed unless a brush touched it, or jetted unless a jet that wasn't clogged reached it.
 7. Whenever a brush that's out is on a fitting or inside its clearance, the poll says so, and goes on saying so until the vehicle leaves.
 8. No fitting is reported for something that didn't happen. A vehicle that's moved only while the brushes are in never has a collision.
+9. A jammed brush never moves, and the arch never moves while one is out.
+10. Faults alone, with no `move`, never bring a brush into a clearance or a pressure over 3000.
+11. A fault, struck or waiting, stays through washes and vehicles until it's repaired. With no fault, no reply shows that faults exist.
 
 ## Other rules
 - A body is the same on both sides.
@@ -28,6 +31,9 @@ None.
 - No brush faces the front or the rear. The side jets wash those, each its own half.
 - A cell is missed if it's out of every jet's line or range, or a fitting stands straight in front of it within 1500. On the front and the rear, so is one that has a fitting between it and its side jet, even a fitting that is mounted flush on that end. A fitting that stands clear of the end, even by 1, hides only the cells straight behind it. Those stay missed even where the side jet has a clear line to them.
 - The arch stays where a wash or a stop left it, and the next scan starts from there.
+- A fault's BANK and SLOT are spelled just as a poll spells them, so `02` and `+2` are bad commands. Its X is read as `move` reads a number.
+- All the waiting faults that are due in one tick strike together, even if one of them stops the wash. What that tick washed stays on the map.
+- The tick that ends a wash leaves the state `done`, so a fault that waits for that last place, or one beyond it, goes on waiting.
 - Any panel may give any order.
-- Nothing is saved, so a restart empties the bay.
+- Nothing is saved, so a restart empties the bay and clears every fault.
 - A connection is closed if it's silent for a minute, or takes a minute to send one request. The wash goes on.
