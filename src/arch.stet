@@ -46,6 +46,17 @@ pub fn bank_of(brush: Brush) -> Bank {
 // A brush's place within its bank.
 pub fn slot_of(brush: Brush) -> Int { brush % brushes_per_side }
 
+// What the protocol calls a brush, as in "left 2".
+pub fn name_of(brush: Brush) -> Text { "{bank_of(brush).name} {slot_of(brush)}" }
+
+pub fn brush_named(name: Str) -> Brush? {
+  for brush in 0..brush_count {
+    if name_of(brush) == name { return brush }
+  }
+
+  none
+}
+
 pub fn x_of(station: Station) -> Int { home_x + station * station_spacing }
 
 pub type Offset = Int where -1_000_000 <= it <= 1_000_000

@@ -1,8 +1,9 @@
 // The wash bay's state, and the rules for changing it. Nothing here uses a port: time is a count of
 // ticks, which the caller supplies.
-import ./arch { Jets, Pose, Position }
+import ./arch { Brush, Jets, Pose, Position }
 import ./collision { Collision }
 import ./coverage { Coverage }
+import ./fault { Fault, FaultKind, Faults }
 import ./outline { is_outline }
 import ./plan { Plan }
 import ./pressure
@@ -49,6 +50,7 @@ pub type Gantry {
   pub readonly ticks: Int = 0,
   pub readonly pose: Pose = Pose {},
   pub readonly jets: Jets = arch.jets_off,
+  pub readonly faults: Faults = Faults {},
   pub readonly visit: Visit? = none,
 }
   // Brushes are out only along a plan for where the vehicle stands, or while they retract.
@@ -142,7 +144,7 @@ fn Gantry.is_under_way(self) -> Bool { @visit is some(visit) and visit.stage.is_
 
 fn Gantry.is_moving(self) -> Bool { @is_under_way() or not @pose.is_retracted() }
 
-pub fn Gantry.pressure_on(self, brush: arch.Brush) -> Int {
+pub fn Gantry.pressure_on(self, brush: Brush) -> Int {
   // Wherever the vehicle stands, only a brush that a move caught out can be pressed too hard.
   claim result >= 0 and (result <= 3000 or @is_stopped())
   claim if @pose.extensions[brush] == 0 { result == 0 }
@@ -257,6 +259,15 @@ fn Visit.record_collisions(edit self, pose: Pose) {
     found = collision.judge(fitting, pose, @position) else continue
     if @collisions[index] != :hit { @collisions[index] = found }
   }
+}
+
+pub fn Gantry.cause_fault(edit self, brush: Brush, kind: FaultKind, fault: Fault) {
+  @faults.add(brush, kind, fault)
+}
+
+pub fn Gantry.repair(edit self, brush: Brush) {
+  if @is_under_way() { fail Refusal.busy }
+  @faults.clear(brush)
 }
 
 // Runs every tick up to `now`. Those in which nothing moves cost nothing.

@@ -364,3 +364,78 @@ test "of several panels' moves at once, the worst collision is kept" with scenar
     expect collisions_after("") == mirror_hit
   })
 }
+
+// Gives orders that have to succeed, and returns the poll that comes in the same tick.
+fn poll_after(orders: Str) -> Poll {
+  reply = send("a", "{orders}poll\n")
+  expect reply.starts_with("{"ok\n".repeat(orders.count("\n"))}state ")
+  panel.read_poll(reply)
+}
+
+test "faults are listed, replaced and repaired, even in an empty bay" with scenarios {
+  with_server(() => {
+    orders = "fault top 0 clog\nfault left 2 clog\nfault left 2 jam at 1700\n"
+    expect send("a", orders) == "ok\nok\nok\n"
+    expect send("a", "poll\n").ends_with(
+      "brush top 5 0 0 off\nfault left 2 jam at 1700\nfault left 2 clog\nfault top 0 clog\nok\n"
+    )
+
+    replaced: List<Text> = ["fault left 2 jam at 900", "fault left 2 clog", "fault top 0 clog"]
+    expect poll_after("fault left 2 jam at 900\n").faults == replaced
+    expect poll_after("fault left 2 clog at 900\n").faults == replaced
+    expect poll_after("fault left 2 jam\n").faults[0] == "fault left 2 jam"
+    expect poll_after("repair left 2\nrepair left 2\n").faults == ["fault top 0 clog"]
+  })
+}
+
+test "every brush can have both faults, and they come between the brushes and the cells"
+    with scenarios {
+  with_server(() => {
+    names = poll_after("").brushes.map(brush => "{brush.bank} {brush.slot}")
+    lines =
+      names.flat_map(name => ["fault {name} jam at -1000000\n", "fault {name} clog at 1000000\n"])
+    expect send("a", "{lines.reversed().join("")}{describe_van}") == "ok\n".repeat(49)
+    expect send("a", "poll\n").contains("brush top 5 0 0 off\n{lines.join("")}cells ")
+    expect poll_after(names.map(name => "repair {name}\n").join("")).faults == []
+  })
+}
+
+test "a fault or a repair that isn't well formed is a bad command" with scenarios {
+  line = each(
+    "fault top 6 jam",
+    "fault left 9 jam",
+    "fault right -1 clog",
+    "fault left 02 jam",
+    "fault front 0 jam",
+    "fault left 2",
+    "fault left 2 leak",
+    "fault left 2 jam at",
+    "fault left 2 jam by 5",
+    "fault left 2 jam at 5 5",
+    "fault left 2 jam at 1000001",
+    "fault left 2 jam at -1000001",
+    "repair left",
+    "repair top 6",
+    "repair left 2 jam",
+  )
+  with_server(() => {
+    reply = write_bytes("panel", "{line}\npoll\n", 1s)
+    expect reply.bytes() == "error bad_command\n" and reply.is_closed()
+    expect poll_after("").faults == []
+  })
+}
+
+test "a repair is refused just during a scan or a wash" with scenarios {
+  with_server(() => {
+    expect send("a", "{describe_van}repair top 0\nfault top 0 clog\nwash\n") == "ok\n".repeat(4)
+    for state in ["scanning", "washing"] {
+      expect send("a", "repair top 0\nrepair top 1\n") == "error busy\nerror busy\n"
+      poll = poll_after("")
+      expect poll.state == state and poll.faults == ["fault top 0 clog"]
+      wait(25s)
+    }
+
+    poll = poll_after("move 0 0\nrepair top 0\n")
+    expect poll.state == "retracting" and poll.faults == []
+  })
+}

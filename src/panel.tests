@@ -13,6 +13,7 @@ pub data Poll {
   arch: Int,
   brushes: List<Reading>,
   cells: Text,
+  faults: List<Text> = [],
   collisions: List<Text> = [],
 }
 
@@ -32,6 +33,7 @@ pub fn read_poll(reply: Str) -> Poll {
         pressure: number(pressure),
         is_jetting: jet == "on",
       })
+      ["fault", ..] => poll.faults.push(line)
       ["cells", ..] => poll.cells = line
       ["collision", ..] => poll.collisions.push(line)
       else => expect line == "ok"

@@ -1,6 +1,7 @@
 // Writes the lines of data that come before a reply's `ok`.
 import ./arch { Brush }
 import ./drawing { drawn_down_to, drawn_row, heading, listed_collisions, symbol_at }
+import ./fault { FaultKind, Faults }
 import ./gantry { Gantry, Refusal, Visit }
 import ./outline { columns_of, is_in_square, rows_of }
 import ./surface { Face }
@@ -33,6 +34,7 @@ pub fn poll(gantry: Gantry) -> Text {
 
   lines.add("arch {arch.x_of(gantry.pose.station)}\n")
   for brush in 0..arch.brush_count { lines.add(brush_line(gantry, brush)) }
+  lines.add(fault_lines(gantry.faults))
 
   if gantry.visit is some(visit) {
     tally = visit.coverage.tally()
@@ -57,9 +59,22 @@ fn collision_lines(visit: Visit) -> Text {
 }
 
 fn brush_line(gantry: Gantry, brush: Brush) -> Text {
-  name = "{arch.bank_of(brush).name} {arch.slot_of(brush)}"
+  name = arch.name_of(brush)
   jet = if gantry.jets[brush] { "on" } else { "off" }
   "brush {name} {gantry.pose.extensions[brush]} {gantry.pressure_on(brush)} {jet}\n"
+}
+
+fn fault_lines(faults: Faults) -> Text {
+  var lines = ""
+  for brush in 0..arch.brush_count {
+    for kind in FaultKind.all {
+      fault = faults.get(brush, kind) else continue
+      place = if fault is :waiting(x) { " at {x}" } else { "" }
+      lines.add("fault {arch.name_of(brush)} {kind.name}{place}\n")
+    }
+  }
+
+  lines
 }
 
 // Draws one face's grid, with its highest row first and a dot where there is no surface.

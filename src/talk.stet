@@ -4,8 +4,9 @@ import net
 import shared_state { SharedState }
 import tasks
 import server/listener
-import ./arch { Offset, Position }
+import ./arch { Brush, Offset, Position }
 import ./description as meaning { as_slabs, marks_fittings, slabs_of }
+import ./fault { Fault, FaultKind }
 import ./gantry { Gantry, Refusal }
 import ./report
 import ./surface { Face }
@@ -36,7 +37,16 @@ fn catch_up(pace: Pace) {
   shared_state.change(Bay, (gantry, _) => gantry.advance_to(now))
 }
 
-type Command = vehicle(name: Text) | wash | move(Position) | scan | leave | poll | map(Face)
+type Command =
+  | vehicle(name: Text)
+  | wash
+  | move(Position)
+  | scan
+  | leave
+  | poll
+  | map(Face)
+  | fault(Brush, FaultKind, Fault)
+  | repair(Brush)
 
 fn parse_command(line: Str) -> Command? {
   claim if result is some(:move(position)) {
@@ -52,8 +62,17 @@ fn parse_command(line: Str) -> Command? {
     ["leave"] => :leave
     ["poll"] => :poll
     ["map", face] => :map(try Face.from_name(face))
+    ["fault", bank, slot, kind] => parse_fault(bank, slot, kind, :struck)
+    ["fault", bank, slot, kind, "at", x] => {
+      parse_fault(bank, slot, kind, :waiting(try parse_offset(x)))
+    }
+    ["repair", bank, slot] => :repair(try arch.brush_named("{bank} {slot}"))
     else => none
   }
+}
+
+fn parse_fault(bank: Str, slot: Str, kind: Str, fault: Fault) -> Command? {
+  :fault(try arch.brush_named("{bank} {slot}"), try FaultKind.from_name(kind), fault)
 }
 
 fn parse_offset(word: Str) -> Offset? { Offset.of(try word.to_int()) }
@@ -126,6 +145,10 @@ fn run_command(command: Command, description: [Text]) -> Text {
     :move(position) => shared_state.change(Bay, (gantry, _) => gantry.move_vehicle(position))
     :scan => shared_state.change(Bay, (gantry, _) => gantry.rescan())
     :leave => shared_state.change(Bay, (gantry, _) => gantry.release())
+    :fault(brush, kind, fault) => {
+      shared_state.change(Bay, (gantry, _) => gantry.cause_fault(brush, kind, fault))
+    }
+    :repair(brush) => shared_state.change(Bay, (gantry, _) => gantry.repair(brush))
     :poll => return shared_state.read(Bay, gantry => report.poll(gantry))
     :map(face) => return shared_state.read(Bay, gantry => report.map(gantry, face))
   }

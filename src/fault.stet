@@ -1,0 +1,36 @@
+// The breakdowns that a panel has asked for. gantry.stet says what they do to the machine.
+import ./arch { Brush, Offset, brush_count }
+
+// A jam holds a brush where it is, and a clog blocks its jet. A poll lists them in this order.
+pub type FaultKind = jam | clog
+
+// A waiting fault holds the x that a wash has to reach.
+pub type Fault = waiting(Offset) | struck
+
+// Each brush has at most one fault of each kind.
+pub data Faults {
+  jams: [Fault?; brush_count] = [none; brush_count],
+  clogs: [Fault?; brush_count] = [none; brush_count],
+}
+
+pub fn Faults.get(self, brush: Brush, kind: FaultKind) -> Fault? {
+  match kind {
+    :jam => @jams[brush]
+    :clog => @clogs[brush]
+  }
+}
+
+// A new fault replaces one that's waiting, but not one that has struck.
+pub fn Faults.add(edit self, brush: Brush, kind: FaultKind, fault: Fault) {
+  if @get(brush, kind) == :struck { return }
+
+  match kind {
+    :jam => @jams[brush] = fault
+    :clog => @clogs[brush] = fault
+  }
+}
+
+pub fn Faults.clear(edit self, brush: Brush) {
+  @jams[brush] = none
+  @clogs[brush] = none
+}
