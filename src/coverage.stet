@@ -1,6 +1,7 @@
 // What has been done to each of a vehicle's surface cells.
 import ./arch { Bank, Brush, Jets, Pose, Position }
-import ./safety { brush_reaches, jet_reaches }
+import ./fault { Faults }
+import ./safety { are_clogged_off, brush_reaches, jet_reaches }
 import ./surface { Cell }
 
 const every_brush: List<Brush> = List.filled_by(arch.brush_count, brush => brush)
@@ -51,34 +52,39 @@ pub spec fn Coverage.is_earned_since(
   }
 }
 
-// What a brush is on is brushed, and what a jet reaches isn't missed.
-spec fn is_washed(mark: Mark, cell: Cell, pose: Pose, position: Position) -> Bool {
+// What a brush is on is brushed, and what a jet reaches isn't missed, unless it's clogged.
+spec fn is_washed(mark: Mark, cell: Cell, pose: Pose, position: Position, faults: Faults) -> Bool {
   every brush in 0..24 {
     (mark is :brushed or not brush_reaches(brush, cell, pose, position))
-      and (mark is not :missed or not jet_reaches(brush, cell, pose, position))
+      and (mark is not :missed
+        or faults.is_clogged(brush)
+        or not jet_reaches(brush, cell, pose, position))
   }
 }
 
-pub spec fn Coverage.is_washed_at(self, pose: Pose, position: Position) -> Bool {
-  every index, mark in @marks { is_washed(mark, @cells.value[index], pose, position) }
+pub spec fn Coverage.is_washed_at(self, pose: Pose, position: Position, faults: Faults) -> Bool {
+  every index, mark in @marks { is_washed(mark, @cells.value[index], pose, position, faults) }
 }
 
 // Marks what the brushes touch in this pose, and jets what they've passed without touching. Returns
 // the jets that were used.
-pub fn Coverage.wash(edit self, pose: Pose, position: Position) -> Jets {
+pub fn Coverage.wash(edit self, pose: Pose, position: Position, faults: Faults) -> Jets {
   claim @is_earned_since(old self, pose, result, position)
-  claim @is_washed_at(pose, position)
+  claim @is_washed_at(pose, position, faults)
+  claim are_clogged_off(result, faults)
 
   var jets = arch.jets_off
   stretch = pose.stretch(position)
   for index, cell in @cells.value {
-    invariant every done in 0..index { is_washed(@marks[done], @cells.value[done], pose, position) }
+    invariant every done in 0..index {
+      is_washed(@marks[done], @cells.value[done], pose, position, faults)
+    }
 
     if not stretch.has(cell.center.x) or @marks[index] is :brushed { continue }
 
     if every_brush.any(brush => touches(brush, pose, position, cell)) {
       @marks[index] = :brushed
-    } else if every_brush.first_where(brush => can_jet(brush, pose, position, cell))
+    } else if every_brush.first_where(brush => can_jet(brush, pose, position, cell, faults))
         is some(brush) {
       @marks[index] = :jetted
       jets[brush] = true
@@ -105,8 +111,10 @@ fn touches(brush: Brush, pose: Pose, position: Position, cell: Cell) -> Bool {
 }
 
 // A jet covers its brush's trailing half, where the brush has had its last chance at a cell.
-fn can_jet(brush: Brush, pose: Pose, position: Position, cell: Cell) -> Bool {
-  if cell.is_shielded or arch.bank_of(brush) != bank_for(cell) { return false }
+fn can_jet(brush: Brush, pose: Pose, position: Position, cell: Cell, faults: Faults) -> Bool {
+  if cell.is_shielded or arch.bank_of(brush) != bank_for(cell) or faults.is_clogged(brush) {
+    return false
+  }
 
   spray = arch.brush_block(brush, pose.station, pose.extensions[brush] + arch.jet_range, position)
   spray.has(cell.center) and cell.center.x < spray.x.low + arch.station_spacing

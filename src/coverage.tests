@@ -6,7 +6,7 @@ import ./vehicle { Vehicle }
 
 fn washed(vehicle: Vehicle, position: Position = Position {}) -> Coverage {
   var coverage = Coverage(Frozen.of(surface.trace(vehicle)))
-  for pose in Plan(vehicle, position).poses { _ = coverage.wash(pose, position) }
+  for pose in Plan(vehicle, position).poses { _ = coverage.wash(pose, position, Faults {}) }
 
   coverage
 }
@@ -128,7 +128,7 @@ test "a cell's mark changes only as its bank's sensors show contact, or a jet is
   var coverage = Coverage(Frozen.of(surface.trace(drawn)))
   for pose in Plan(drawn, position).poses {
     before = copy coverage.marks
-    jets = coverage.wash(pose, position)
+    jets = coverage.wash(pose, position, Faults {})
     pressing = List
       .filled_by(arch.brush_count, brush => brush)
       .filter(brush => pressure.on_brush(brush, pose, drawn.body, position) > 0)

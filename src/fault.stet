@@ -20,6 +20,8 @@ pub fn Faults.get(self, brush: Brush, kind: FaultKind) -> Fault? {
   }
 }
 
+pub fn Faults.is_clogged(self, brush: Brush) -> Bool { @clogs[brush] == :struck }
+
 // A new fault replaces one that's waiting, but not one that has struck.
 pub fn Faults.add(edit self, brush: Brush, kind: FaultKind, fault: Fault) {
   if @get(brush, kind) == :struck { return }

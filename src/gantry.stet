@@ -8,7 +8,8 @@ import ./outline { is_outline }
 import ./plan { Plan }
 import ./pressure
 import ./safety {
-  after_move, are_off, fits_bay, has_retracted, is_reported, is_retracted, is_safe, keeps_speed,
+  after_move, are_clogged_off, are_off, fits_bay, has_retracted, is_reported, is_retracted, is_safe,
+  keeps_speed,
 }
 import ./surface
 import ./vehicle { Vehicle }
@@ -101,6 +102,9 @@ pub type Gantry {
   claim every method except [release] {
     if (old self).is_stopped() { @keeps_marks(old self) }
   }
+
+  // A clogged jet is off.
+  claim are_clogged_off(@jets, @faults)
 
   // The other claims are about the vehicle that was admitted, where the last move put it.
   claim every method except [release] {
@@ -263,6 +267,7 @@ fn Visit.record_collisions(edit self, pose: Pose) {
 
 pub fn Gantry.cause_fault(edit self, brush: Brush, kind: FaultKind, fault: Fault) {
   @faults.add(brush, kind, fault)
+  if @faults.is_clogged(brush) { @jets[brush] = false }
 }
 
 pub fn Gantry.repair(edit self, brush: Brush) {
@@ -310,7 +315,9 @@ fn Gantry.tick(edit self) {
   claim if (old @visit) is some(before) {
     @visit is some(visit)
       and visit.coverage.is_earned_since(before.coverage, @pose, @jets, visit.position)
-      and if before.stage is :washing(_) { visit.coverage.is_washed_at(@pose, visit.position) }
+      and if before.stage is :washing(_) {
+        visit.coverage.is_washed_at(@pose, visit.position, old @faults)
+      }
   }
 
   // A safe pose is clear for one station either way, so with a brush out the arch goes no farther.
@@ -335,7 +342,7 @@ fn Gantry.tick(edit self) {
     }
     :washing(plan) => {
       @pose = plan.poses[@pose.station + 1]
-      @jets = visit.coverage.wash(@pose, visit.position)
+      @jets = visit.coverage.wash(@pose, visit.position, @faults)
       if @pose.station == plan.value.last_station() { visit.stage = :done }
     }
   }

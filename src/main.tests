@@ -439,3 +439,45 @@ test "a repair is refused just during a scan or a wash" with scenarios {
     expect poll.state == "retracting" and poll.faults == []
   })
 }
+
+fn counts(brushed: Int, jetted: Int, missed: Int) -> Text {
+  "cells brushed {brushed} jetted {jetted} missed {missed}"
+}
+
+// Parks README.md's van, gives the orders and then `wash`, and returns the time at which it began.
+fn wash_van_after(orders: Str) -> Int {
+  clock = checkpoint().at
+  expect send("a", "{describe_readme_van}\n{orders}wash\n") == "ok\n".repeat(orders.count("\n") + 2)
+  clock
+}
+
+// Polls in every tick, up to the first one that has this state.
+fn polls_until(edit clock: Int, state: Str) -> List<Poll> {
+  var polls = List<Poll>()
+  loop {
+    poll = poll_next_tick(edit clock)
+    polls.push(poll)
+    if poll.state == state { return polls }
+    expect polls.size < 300
+  }
+}
+
+test "a clogged jet washes nothing, and its brush goes on" with scenarios {
+  with_server(() => {
+    var clock = wash_van_after("fault left 2 clog\n")
+    expect polls_until(edit clock, "done").all(poll => not poll.brushes[2].is_jetting)
+    expect poll_after("").cells == counts(2256, 780, 144)
+  })
+}
+
+test "a clog turns just its own jet off, at once" with scenarios {
+  with_server(() => {
+    _ = wash_van_to(1200)
+    var expected = poll_after("")
+    expect expected.brushes[2].is_jetting and expected.brushes[3].is_jetting
+
+    expected.brushes[2].is_jetting = false
+    expected.faults = ["fault left 2 clog"]
+    expect poll_after("fault left 2 clog\n") == expected
+  })
+}

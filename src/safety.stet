@@ -2,6 +2,7 @@
 // and with README.md's own numbers, so that a slip in the planner's geometry can't hide here too.
 import ./arch { Brush, Jets, Pose, Position }
 import ./collision { Collision }
+import ./fault { Faults }
 import ./geometry { Block, Point }
 import ./surface { Cell }
 import ./vehicle { Fitting, FittingKind, Vehicle }
@@ -214,4 +215,8 @@ pub spec fn has_retracted(from: Pose, to: Pose, ticks: Int) -> Bool {
 
 pub spec fn are_off(jets: Jets) -> Bool {
   every brush in 0..24 { not jets[brush] }
+}
+
+pub spec fn are_clogged_off(jets: Jets, faults: Faults) -> Bool {
+  every brush in 0..24 { not (jets[brush] and faults.is_clogged(brush)) }
 }
