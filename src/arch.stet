@@ -72,9 +72,12 @@ pub data Pose { station: Station = 0, extensions: [Extension; brush_count] = [0;
 
 pub fn Pose.is_retracted(self) -> Bool { @extensions.all(extension => extension == 0) }
 
-// Draws every brush back as far as it can go in one tick.
-pub fn Pose.retract(edit self) {
-  for edit extension in @extensions { extension = max(extension - brush_speed, 0) }
+// The pose with every brush drawn back as far as it can go in one tick.
+pub fn Pose.drawn_back(self) -> Pose {
+  var next = self
+  for edit extension in next.extensions { extension = max(extension - brush_speed, 0) }
+
+  next
 }
 
 pub fn Pose.block_of(self, brush: Brush, position: Position) -> Block {

@@ -1,5 +1,5 @@
 // The breakdowns that a panel has asked for. gantry.stet says what they do to the machine.
-import ./arch { Brush, Offset, brush_count }
+import ./arch { Brush, Offset, Pose, brush_count }
 
 // A jam holds a brush where it is, and a clog blocks its jet. A poll lists them in this order.
 pub type FaultKind = jam | clog
@@ -20,6 +20,8 @@ pub fn Faults.get(self, brush: Brush, kind: FaultKind) -> Fault? {
   }
 }
 
+pub fn Faults.is_jammed(self, brush: Brush) -> Bool { @jams[brush] == :struck }
+
 pub fn Faults.is_clogged(self, brush: Brush) -> Bool { @clogs[brush] == :struck }
 
 // A new fault replaces one that's waiting, but not one that has struck.
@@ -35,4 +37,29 @@ pub fn Faults.add(edit self, brush: Brush, kind: FaultKind, fault: Fault) {
 pub fn Faults.clear(edit self, brush: Brush) {
   @jams[brush] = none
   @clogs[brush] = none
+}
+
+// Returns the pose that the machine gets to when it's sent from one to another.
+pub fn Faults.hold(self, from: Pose, take to: Pose) -> Pose {
+  for brush in 0..brush_count {
+    if @is_jammed(brush) { to.extensions[brush] = from.extensions[brush] }
+  }
+
+  to
+}
+
+pub fn Faults.has_jammed_brush_out(self, pose: Pose) -> Bool {
+  for brush, extension in pose.extensions {
+    if extension > 0 and @is_jammed(brush) { return true }
+  }
+
+  false
+}
+
+pub fn Faults.has_free_brush_out(self, pose: Pose) -> Bool {
+  for brush, extension in pose.extensions {
+    if extension > 0 and not @is_jammed(brush) { return true }
+  }
+
+  false
 }

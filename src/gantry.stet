@@ -8,15 +8,15 @@ import ./outline { is_outline }
 import ./plan { Plan }
 import ./pressure
 import ./safety {
-  after_move, are_clogged_off, are_off, fits_bay, has_retracted, is_reported, is_retracted, is_safe,
-  keeps_speed,
+  after_move, are_clogged_off, are_off, fits_bay, follows, has_retracted, is_reported, is_retracted,
+  is_safe, keeps_speed,
 }
 import ./surface
 import ./vehicle { Vehicle }
 
 const scan_speed = 5  // stations in a tick
 
-pub type Refusal = no_vehicle | occupied | busy | stopped | not_stopped | out_of_bay
+pub type Refusal = no_vehicle | occupied | busy | stopped | not_stopped | out_of_bay | jammed
 
 // A scan runs out to the far end of the pass and then back home, where washing begins. The plan is
 // made as the scan starts, so that a tick never has that much work to do.
@@ -25,7 +25,7 @@ pub type Stage =
   | scanning_out(Frozen<Plan>)
   | scanning_back(Frozen<Plan>)
   | washing(Frozen<Plan>)
-  | stopped
+  | stopped  // by a move, or by a brush that jammed while it was out
   | done
 
 pub fn Stage.is_under_way(self) -> Bool {
@@ -54,8 +54,8 @@ pub type Gantry {
   pub readonly faults: Faults = Faults {},
   pub readonly visit: Visit? = none,
 }
-  // Brushes are out only along a plan for where the vehicle stands, or while they retract.
-  claim if @visit is some(visit) { visit.allows(@pose) } else { is_retracted(@pose) }
+  // Brushes are out only along a plan for where the vehicle stands, or while a wash is stopped.
+  claim if @visit is some(visit) { visit.allows(@pose, @faults) } else { is_retracted(@pose) }
 
   // No brush is in a clearance or pressed too far into the body, during a scan or a wash.
   claim if @visit is some(visit) and visit.stage.is_under_way() {
@@ -115,12 +115,14 @@ pub type Gantry {
     if (old @visit) is some(before) { @visit is some(visit) and visit.position == before.position }
   }
 
-spec fn Visit.allows(self, pose: Pose) -> Bool {
+spec fn Visit.allows(self, pose: Pose, faults: Faults) -> Bool {
   match @stage {
     :parked | :done => is_retracted(pose)
     :scanning_out(plan) | :scanning_back(plan) => @suits(plan.value) and is_retracted(pose)
     :washing(plan) => {
-      @suits(plan.value) and pose.station + 1 < plan.poses.size and pose == plan.poses[pose.station]
+      @suits(plan.value)
+        and pose.station + 1 < plan.poses.size
+        and follows(pose, plan.poses[pose.station], faults)
     }
     :stopped => true
   }
@@ -146,7 +148,12 @@ pub fn Gantry.new() -> Gantry { Gantry {} }
 
 fn Gantry.is_under_way(self) -> Bool { @visit is some(visit) and visit.stage.is_under_way() }
 
-fn Gantry.is_moving(self) -> Bool { @is_under_way() or not @pose.is_retracted() }
+fn Gantry.is_moving(self) -> Bool { @is_under_way() or @faults.has_free_brush_out(@pose) }
+
+// The arch can't travel with a brush stuck out, and nor can a vehicle drive past one.
+fn Gantry.refuse_if_jammed(self) {
+  if @faults.has_jammed_brush_out(@pose) { fail Refusal.jammed }
+}
 
 pub fn Gantry.pressure_on(self, brush: Brush) -> Int {
   // Wherever the vehicle stands, only a brush that a move caught out can be pressed too hard.
@@ -182,6 +189,7 @@ pub fn Gantry.release(edit self) {
       and is_retracted(old @pose))
   claim if succeeds { @visit is none } else { identical(self, old self) }
 
+  @refuse_if_jammed()
   if @visit is none { fail Refusal.no_vehicle }
   if @is_moving() { fail Refusal.busy }
   @visit = none
@@ -201,6 +209,7 @@ pub fn Gantry.order_wash(edit self) {
 
   claim if fails { identical(self, old self) }
 
+  @refuse_if_jammed()
   edit visit = @visit else fail Refusal.no_vehicle
   if visit.stage is :stopped { fail Refusal.stopped }
   if visit.stage.is_under_way() { fail Refusal.busy }
@@ -220,6 +229,7 @@ pub fn Gantry.rescan(edit self) {
   claim if succeeds { @visit is some(visit) and visit.stage is :scanning_out(_) }
   claim if fails { identical(self, old self) }
 
+  @refuse_if_jammed()
   edit visit = @visit else fail Refusal.no_vehicle
   if visit.stage is not :stopped { fail Refusal.not_stopped }
   if not @pose.is_retracted() { fail Refusal.busy }
@@ -257,7 +267,7 @@ pub fn Gantry.move_vehicle(edit self, position: Position) {
   @jets = arch.jets_off
 }
 
-// Only a move needs this. A wash keeps clear of every fitting, and a stopped brush only draws back.
+// Only a move needs this. A wash keeps clear of every fitting, and a stopped brush never goes out.
 fn Visit.record_collisions(edit self, pose: Pose) {
   for index, fitting in @vehicle.fittings {
     found = collision.judge(fitting, pose, @position) else continue
@@ -268,6 +278,10 @@ fn Visit.record_collisions(edit self, pose: Pose) {
 pub fn Gantry.cause_fault(edit self, brush: Brush, kind: FaultKind, fault: Fault) {
   @faults.add(brush, kind, fault)
   if @faults.is_clogged(brush) { @jets[brush] = false }
+  if @faults.has_jammed_brush_out(@pose) and edit @visit is some(visit) {
+    visit.stage = :stopped
+    @jets = arch.jets_off
+  }
 }
 
 pub fn Gantry.repair(edit self, brush: Brush) {
@@ -281,13 +295,15 @@ pub fn Gantry.advance_to(edit self, now: Int) {
   claim never panics
   claim same as Gantry.tick_until
   claim @ticks == max(old @ticks, now)
-  claim if (old self).is_stopped() { has_retracted(old @pose, @pose, @ticks - old @ticks) }
+  claim if (old self).is_stopped() {
+    has_retracted(old @pose, @pose, @ticks - old @ticks, @faults)
+  }
 
   while @ticks < now and @is_moving() {
     invariant old @ticks <= @ticks <= max(old @ticks, now)
     invariant identical(self, Gantry.tick_until.after(@ticks - old @ticks).self)
     invariant if (old self).is_stopped() {
-      @is_stopped() and has_retracted(old @pose, @pose, @ticks - old @ticks)
+      @is_stopped() and has_retracted(old @pose, @pose, @ticks - old @ticks, @faults)
     }
 
     @tick()
@@ -308,7 +324,7 @@ fn Gantry.tick_until(edit self, now: Int) {
 
 fn Gantry.tick(edit self) {
   claim keeps_speed(old @pose, @pose)
-  claim if (old self).is_stopped() { has_retracted(old @pose, @pose, 1) }
+  claim if (old self).is_stopped() { has_retracted(old @pose, @pose, 1, @faults) }
   claim @ticks == old @ticks + 1
 
   // Marks are earned by the pose and the jets that a poll now shows, where the vehicle now stands.
@@ -328,7 +344,7 @@ fn Gantry.tick(edit self) {
   edit visit = @visit else return
   match visit.stage {
     :parked | :done => {}
-    :stopped => @pose.retract()
+    :stopped => @pose = @faults.hold(@pose, @pose.drawn_back())
     :scanning_out(plan) => {
       if @pose.station < plan.value.last_station() {
         @pose.station = min(@pose.station + scan_speed, plan.value.last_station())
@@ -341,7 +357,7 @@ fn Gantry.tick(edit self) {
       if @pose.station == 0 { visit.stage = :washing(plan) }
     }
     :washing(plan) => {
-      @pose = plan.poses[@pose.station + 1]
+      @pose = @faults.hold(@pose, plan.poses[@pose.station + 1])
       @jets = visit.coverage.wash(@pose, visit.position, @faults)
       if @pose.station == plan.value.last_station() { visit.stage = :done }
     }

@@ -180,3 +180,25 @@ test "the rules hold at every tick, whatever is ordered" (steps: [Step; 8]) {
     } catch Refusal(_) {}  // Orders come at random, so many are refused.
   }
 }
+
+test "time costs nothing while a brush is jammed out, and the arch stays where it was" {
+  var gantry = half_washed_van()
+  var expected = Pose { station: gantry.pose.station }
+  expected.extensions[19] = 3060
+
+  gantry.cause_fault(19, :jam, :struck)
+  expect gantry.current().stage is :stopped and gantry.jets == arch.jets_off
+
+  gantry.run_to_rest()
+  expect gantry.pose == expected
+}
+
+test "a jammed brush that is out is the first reason to refuse, wherever the vehicle is" {
+  var gantry = half_washed_van()
+  gantry.cause_fault(2, :jam, :struck)
+  gantry.move_vehicle(Position { x: each(0, 5000) })
+  gantry.run(each(0, 100))
+  expect gantry.order_wash() fails :jammed
+  expect gantry.rescan() fails :jammed
+  expect gantry.release() fails :jammed
+}

@@ -481,3 +481,40 @@ test "a clog turns just its own jet off, at once" with scenarios {
     expect poll_after("fault left 2 clog\n") == expected
   })
 }
+
+test "a wash goes on without a brush that is jammed in, whose jet still works" with scenarios {
+  with_server(() => {
+    var clock = wash_van_after("fault left 2 jam\n")
+    for state in ["scanning", "washing"] {
+      expect polls_until(edit clock, state).all(poll => poll.brushes[2].extension == 0)
+      expect send("a", "repair left 2\n") == "error busy\n"
+    }
+
+    expect polls_until(edit clock, "done").all(poll => poll.brushes[2].extension == 0)
+    expect poll_after("").cells == counts(2085, 780, 315)
+    expect poll_after("leave\n").faults == ["fault left 2 jam"]
+
+    clock = wash_van_after("move 0 -300\n")
+    _ = polls_until(edit clock, "done")
+    expect poll_after("").cells == counts(2125, 978, 77)
+  })
+}
+
+fn Poll.extensions(self) -> List<Int> { @brushes.map(brush => brush.extension) }
+
+test "brushes jam as they draw back, and each one stays until it's repaired" with scenarios {
+  with_server(() => {
+    var clock = wash_van_to(1700)
+    _ = poll_after("move 0 0\n")
+    _ = poll_next_tick(edit clock)
+    reply = send("a", "fault left 2 jam\nfault left 3 jam\nscan\npoll\n")
+    expect reply.starts_with("ok\nok\nerror jammed\nstate retracting\n")
+    expect polls_until(edit clock, "jammed").all(poll => poll.extensions()[2..4] == [1350, 1350])
+
+    poll = poll_after("repair left 2\n")
+    expect poll.state == "retracting" and poll.extensions().sum() == 2 * 1350
+    expect polls_until(edit clock, "jammed").map(later => later.extensions().sum() - 1350)
+      == [1150, 950, 750, 550, 350, 150, 0]
+    expect poll_after("").brushes[3].extension == 1350
+  })
+}

@@ -12,7 +12,8 @@ fn state_name(gantry: Gantry) -> Text {
     :parked => "parked"
     :scanning_out(_) | :scanning_back(_) => "scanning"
     :washing(_) => "washing"
-    :stopped => if gantry.pose.is_retracted() { "stopped" } else { "retracting" }
+    :stopped if gantry.faults.has_free_brush_out(gantry.pose) => "retracting"
+    :stopped => if gantry.pose.is_retracted() { "stopped" } else { "jammed" }
     :done => "done"
   }
 }

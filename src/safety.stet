@@ -206,10 +206,19 @@ pub spec fn is_retracted(pose: Pose) -> Bool {
   every brush in 0..24 { pose.extensions[brush] == 0 }
 }
 
-// Every brush has been drawing back at full speed for this many ticks, or until it was in.
-pub spec fn has_retracted(from: Pose, to: Pose, ticks: Int) -> Bool {
+// Every brush that isn't jammed has been drawing back at full speed for this many ticks, or until
+// it was in.
+pub spec fn has_retracted(from: Pose, to: Pose, ticks: Int, faults: Faults) -> Bool {
   every brush in 0..24 {
-    to.extensions[brush] == max(from.extensions[brush] - 200 * ticks, 0)
+    was = from.extensions[brush]
+    to.extensions[brush] == if faults.is_jammed(brush) { was } else { max(was - 200 * ticks, 0) }
+  }
+}
+
+// Every brush is where the plan has it, except that a jammed one is in.
+pub spec fn follows(pose: Pose, planned: Pose, faults: Faults) -> Bool {
+  every brush in 0..24 {
+    pose.extensions[brush] == if faults.is_jammed(brush) { 0 } else { planned.extensions[brush] }
   }
 }
 
