@@ -31,11 +31,13 @@ pub spec fn is_earned(
   pose: Pose,
   jets: Jets,
   position: Position,
+  faults: Faults,
 ) -> Bool {
   mark == before or match mark {
     :brushed => any brush in 0..24 { brush_reaches(brush, cell, pose, position) }
-    :jetted => before is :missed
-      and any brush in 0..24 { jets[brush] and jet_reaches(brush, cell, pose, position) }
+    :jetted => before is :missed and any brush in 0..24 {
+      jets[brush] and not faults.is_clogged(brush) and jet_reaches(brush, cell, pose, position)
+    }
     :missed => false
   }
 }
@@ -46,9 +48,10 @@ pub spec fn Coverage.is_earned_since(
   pose: Pose,
   jets: Jets,
   position: Position,
+  faults: Faults,
 ) -> Bool {
   @cells == before.cells and every index, mark in @marks {
-    is_earned(before.marks[index], mark, @cells.value[index], pose, jets, position)
+    is_earned(before.marks[index], mark, @cells.value[index], pose, jets, position, faults)
   }
 }
 
@@ -69,7 +72,7 @@ pub spec fn Coverage.is_washed_at(self, pose: Pose, position: Position, faults: 
 // Marks what the brushes touch in this pose, and jets what they've passed without touching. Returns
 // the jets that were used.
 pub fn Coverage.wash(edit self, pose: Pose, position: Position, faults: Faults) -> Jets {
-  claim @is_earned_since(old self, pose, result, position)
+  claim @is_earned_since(old self, pose, result, position, faults)
   claim @is_washed_at(pose, position, faults)
   claim are_clogged_off(result, faults)
 

@@ -34,6 +34,16 @@ pub fn Faults.add(edit self, brush: Brush, kind: FaultKind, fault: Fault) {
   }
 }
 
+// Strikes every fault that waits for `x`, or for a place before it.
+pub fn Faults.strike_up_to(edit self, x: Int) {
+  for brush in 0..brush_count {
+    if is_due(@jams[brush], x) { @jams[brush] = :struck }
+    if is_due(@clogs[brush], x) { @clogs[brush] = :struck }
+  }
+}
+
+fn is_due(fault: Fault?, x: Int) -> Bool { fault is some(:waiting(place)) and place <= x }
+
 pub fn Faults.clear(edit self, brush: Brush) {
   @jams[brush] = none
   @clogs[brush] = none

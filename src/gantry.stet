@@ -276,9 +276,20 @@ fn Visit.record_collisions(edit self, pose: Pose) {
 }
 
 pub fn Gantry.cause_fault(edit self, brush: Brush, kind: FaultKind, fault: Fault) {
-  @faults.add(brush, kind, fault)
-  if @faults.is_clogged(brush) { @jets[brush] = false }
-  if @faults.has_jammed_brush_out(@pose) and edit @visit is some(visit) {
+  var faults = @faults
+  faults.add(brush, kind, fault)
+  @apply_faults(faults)
+}
+
+// Takes on these faults, strikes those that a wash has reached, and has them take effect. All that
+// are due strike before any of them stops the wash.
+fn Gantry.apply_faults(edit self, take faults: Faults) {
+  @faults = faults
+  edit visit = @visit else return
+  if visit.stage is :washing(_) { @faults.strike_up_to(arch.x_of(@pose.station)) }
+
+  for brush, edit is_on in @jets { is_on = is_on and not @faults.is_clogged(brush) }
+  if @faults.has_jammed_brush_out(@pose) {
     visit.stage = :stopped
     @jets = arch.jets_off
   }
@@ -328,9 +339,11 @@ fn Gantry.tick(edit self) {
   claim @ticks == old @ticks + 1
 
   // Marks are earned by the pose and the jets that a poll now shows, where the vehicle now stands.
+  // A fault that strikes after the washing may have turned off any jet that was working till then.
   claim if (old @visit) is some(before) {
+    jets = if @faults == old @faults { @jets } else { [true; 24] }
     @visit is some(visit)
-      and visit.coverage.is_earned_since(before.coverage, @pose, @jets, visit.position)
+      and visit.coverage.is_earned_since(before.coverage, @pose, jets, visit.position, old @faults)
       and if before.stage is :washing(_) {
         visit.coverage.is_washed_at(@pose, visit.position, old @faults)
       }
@@ -362,4 +375,6 @@ fn Gantry.tick(edit self) {
       if @pose.station == plan.value.last_station() { visit.stage = :done }
     }
   }
+
+  @apply_faults(@faults)
 }

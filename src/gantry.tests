@@ -202,3 +202,52 @@ test "a jammed brush that is out is the first reason to refuse, wherever the veh
   expect gantry.rescan() fails :jammed
   expect gantry.release() fails :jammed
 }
+
+// The van's wash begins at -3500, and the last place at which its state is `washing` is 7900.
+test "a fault waits for the state `washing`, from its first tick to its last" {
+  (x, ticks) = each((-1_000_000, 47), (-3500, 47), (-3499, 48), (7900, 161))
+  var gantry = gantry_with(fleet.parse(fleet.van))
+  gantry.cause_fault(4, :jam, :waiting(x))
+  gantry.order_wash()
+  gantry.run(ticks - 1)
+  expect not gantry.faults.is_jammed(4)
+
+  gantry.run(1)
+  expect gantry.faults.is_jammed(4)
+}
+
+test "a fault that a wash doesn't reach waits for a longer vehicle" {
+  var gantry = gantry_with(fleet.parse(fleet.van))
+  gantry.cause_fault(2, :clog, :waiting(7901))
+  gantry.order_wash()
+  gantry.run_to_rest()
+  gantry.release()
+  expect gantry.faults.get(2, :clog) == :waiting(7901)
+
+  gantry.admit(Frozen.of(fleet.parse("section 5001 2000:2000")))
+  gantry.order_wash()
+  gantry.run_to_rest()
+  expect gantry.faults.is_clogged(2)
+}
+
+test "a fault for a place that the arch has passed strikes at once, but only during a wash" {
+  var gantry = half_washed_van()
+  gantry.cause_fault(2, :clog, :waiting(2801))
+  gantry.cause_fault(3, :clog, :waiting(2800))
+  gantry.cause_fault(3, :jam, :waiting(0))  // This stops the wash, so the next one waits.
+  gantry.cause_fault(2, :jam, :waiting(0))
+  gantry.run_to_rest()
+  expect gantry.faults.clogs[2..4] == [:waiting(2801), :struck]
+  expect gantry.faults.jams[2..4] == [:waiting(0), :struck]
+}
+
+test "faults that are due in one tick all strike, though the first stops the wash" {
+  var gantry = gantry_with(fleet.parse(fleet.van))
+  gantry.cause_fault(2, :jam, :waiting(2950))
+  gantry.cause_fault(11, :jam, :waiting(3000))
+  gantry.cause_fault(20, :clog, :waiting(3000))
+  gantry.order_wash()
+  gantry.run_to_rest()
+  expect gantry.pose.extensions[2] == 1610 and gantry.pose.extensions[11] == 1610
+  expect gantry.faults.is_clogged(20)
+}

@@ -518,3 +518,68 @@ test "brushes jam as they draw back, and each one stays until it's repaired" wit
     expect poll_after("").brushes[3].extension == 1350
   })
 }
+
+test "a clog that waits leaves the front jetted, and the rear missed" with scenarios {
+  with_server(() => {
+    _ = wash_van_after("fault left 2 clog at 3000\n")
+    close("a")
+
+    wait(90s)
+    poll = poll_after("")
+    expect poll.state == "done" and poll.cells == counts(2256, 867, 57)
+    expect send("a", "map front\n").count("X") == 0 and send("a", "map rear\n").count("X") == 50
+  })
+}
+
+test "a scan sets off no fault, and one that strikes a brush that is in stops nothing"
+    with scenarios {
+  with_server(() => {
+    var clock = wash_van_after("fault left 2 jam at -2000\n")
+    waiting = polls_until(edit clock, "washing")
+    expect waiting.all(poll => poll.faults == ["fault left 2 jam at -2000"])
+
+    _ = polls_until(edit clock, "done")
+    poll = poll_after("")
+    expect poll.faults == ["fault left 2 jam"] and poll.cells == counts(2085, 780, 315)
+  })
+}
+
+test "a jam stops the wash at its place, at full speed and with nobody polling" with scenarios {
+  scenarios.run(main, settings: ["--listen", "127.0.0.1:8090", "--speed", "1000"], () => {
+    _ = wash_van_after("fault left 2 jam at 2950\n")
+    wait(2s)
+    reply = send("a", "poll\n")
+    expect reply.starts_with("state jammed\nvehicle van-7 0 0\narch 3000\n")
+    expect reply.contains("\nbrush left 2 1610 3000 off\n") and reply.count(" 0 0 off\n") == 23
+    expect reply.ends_with("off\nfault left 2 jam\n{counts(1200, 557, 1423)}\nok\n")
+    expect send("a", "wash\nscan\nleave\n") == "error jammed\n".repeat(3)
+  })
+}
+
+test "a repaired brush retracts, and only a scan restarts the wash" with scenarios {
+  with_server(() => {
+    var clock = wash_van_after("fault left 2 jam at 2950\n")
+    _ = polls_until(edit clock, "jammed")
+    polls = [poll_after("repair left 2\n")] + polls_until(edit clock, "stopped")
+    expect polls.size == 10 and polls[..9].all(poll => poll.state == "retracting")
+    expect polls.all(poll => poll.faults == [] and poll.cells == counts(1200, 557, 1423))
+
+    expect send("a", "wash\nscan\n") == "error stopped\nok\n"
+    _ = polls_until(edit clock, "done")
+    expect poll_after("").cells == counts(2256, 917, 7)
+  })
+}
+
+test "a move can press on a jammed brush, or carry a fitting into it" with scenarios {
+  with_server(() => {
+    var clock = wash_van_after("fault left 2 jam at 1700\n")
+    _ = polls_until(edit clock, "jammed")
+    expect send("a", "poll\n").contains("\nbrush left 2 1550 0 off\n")
+    expect send("a", "move 0 -100\npoll\n").contains("\nbrush left 2 1550 5000 off\n")
+
+    wait(10s)
+    expect send("a", "poll\n").contains("\nbrush left 2 1550 5000 off\n")
+    expect collisions_after("move 500 0\n") == mirror_hit
+    expect current_state() == "jammed"
+  })
+}
