@@ -583,3 +583,24 @@ test "a move can press on a jammed brush, or carry a fitting into it" with scena
     expect current_state() == "jammed"
   })
 }
+
+test "when a jam races a repair, the brush ends up either held or in" with scenarios {
+  with_server(() => {
+    _ = wash_van_to(3000)
+    orders = ["fault left 2 jam\n", "repair left 2\n", "fault left 2 clog\n"]
+    replies = simulate(only: [], () => tasks.map_index(3, i => send("panel-{i}", orders[i])))
+    expect replies[0] == "ok\n" and replies[2] == "ok\n"
+
+    // The repair is refused unless the jam has already stopped the wash.
+    wait(13s)
+    poll = poll_after("")
+    if replies[1] == "ok\n" {
+      expect poll.state == "stopped" and poll.extensions().sum() == 0
+      expect not poll.faults.has("fault left 2 jam")
+    } else {
+      expect replies[1] == "error busy\n"
+      expect poll.state == "jammed" and poll.extensions().sum() == 1610
+      expect poll.faults == ["fault left 2 jam", "fault left 2 clog"]
+    }
+  })
+}

@@ -44,6 +44,10 @@ pub fn read_poll(reply: Str) -> Poll {
   poll
 }
 
+pub fn Poll.has_struck(self, brush: Reading, kind: Str) -> Bool {
+  @faults.has("fault {brush.bank} {brush.slot} {kind}")
+}
+
 // The space from a brush's mounting out to `distance`, in the vehicle's frame.
 fn Poll.space(self, brush: Reading, distance: Int) -> Block {
   x = Span(@arch - @x - 100, @arch - @x + 100)
@@ -206,7 +210,10 @@ fn Square.wash(edit self, spot: Block, poll: Poll, edit jets: List<Bool>) {
     spray = poll.space(brush, brush.extension + 1500)
     if not is_end and poll.space(brush, brush.extension).encloses(spot) {
       @symbol = '#'
-    } else if spray.encloses(spot) and spot.x.low < spray.x.low + 100 and not @is_hidden {
+    } else if spray.encloses(spot)
+        and spot.x.low < spray.x.low + 100
+        and not @is_hidden
+        and not poll.has_struck(brush, "clog") {
       @symbol = '~'
       jets[index] = true
     }

@@ -1,6 +1,6 @@
 import ./arch { Position }
 import ./fleet { Parking, Sketch }
-import ./panel { Panel }
+import ./panel { Panel, Poll }
 
 test "the five maps show every cell once, just as a poll counts them" (
   sketch: Sketch,
@@ -96,5 +96,102 @@ test "a collision changes nothing but its own line, through a stop and a new sca
   for bay in bays {
     expect state_name(bay) == "done"
     expect Face.all.all(face => map(bay, face) == map(bays[2], face))
+  }
+}
+
+type Place = Int where -3600 <= it <= 9000
+
+// One brush's faults, each with the place where it's to strike.
+data Mishap { brush: Brush, jam: Place?, clog: Place? }
+
+fn Mishap.place_of(self, kind: FaultKind) -> Place? {
+  if kind is :jam { @jam } else { @clog }
+}
+
+fn Gantry.order_ahead(edit self, mishaps: [Mishap]) {
+  for mishap in mishaps {
+    for kind in FaultKind.all {
+      if mishap.place_of(kind) is some(x) { @cause_fault(mishap.brush, kind, :waiting(x)) }
+    }
+  }
+}
+
+// Does by hand what a waiting fault should do by itself, going by the poll from this tick.
+fn Gantry.strike_by_hand(edit self, mishaps: [Mishap], seen: Poll) {
+  for mishap in mishaps {
+    for kind in FaultKind.all {
+      if seen.state == "washing" and mishap.place_of(kind) is some(x) and seen.arch >= x {
+        @cause_fault(mishap.brush, kind, :struck)
+      }
+    }
+  }
+}
+
+fn Gantry.seen(self) -> Poll { panel.read_poll(poll(self)) }
+
+fn Gantry.next_seen(edit self) -> Poll {
+  @advance_to(@ticks + 1)
+  @seen()
+}
+
+// Follows a scan and a wash until it's done or stopped, beside those of a gantry with no faults.
+fn Gantry.watch_wash(edit self, edit sound: Gantry, edit watcher: Panel, mishaps: [Mishap]) {
+  var before = @seen()
+  while before.state is "scanning" | "washing" {
+    (seen, usual) = (@next_seen(), sound.next_seen())
+    watcher.watch(before, seen)
+    expect (seen.state, seen.arch) == (usual.state, usual.arch)
+    for index, brush in seen.brushes {
+      expect brush.extension
+        == if seen.has_struck(brush, "jam") { 0 } else { usual.brushes[index].extension }
+    }
+
+    @strike_by_hand(mishaps, seen)
+    before = @seen()
+  }
+}
+
+// Follows a stopped wash until every brush that can move is in.
+fn Gantry.watch_stop(edit self, watcher: Panel) {
+  var before = @seen()
+  expect before.brushes.any(brush => brush.extension > 0 and before.has_struck(brush, "jam"))
+  while before.state != "jammed" {
+    expect before.state == "retracting" and before.brushes.all(brush => not brush.is_jetting)
+    seen = @next_seen()
+    expect (seen.arch, seen.cells, seen.collisions) == (before.arch, watcher.cells_line(), [])
+    for index, brush in seen.brushes {
+      was = before.brushes[index].extension
+      expect brush.extension == if seen.has_struck(brush, "jam") { was } else { max(was - 200, 0) }
+      expect brush.pressure <= 3000
+    }
+
+    before = seen
+  }
+
+  expect before.brushes.all(brush => brush.extension == 0 or before.has_struck(brush, "jam"))
+}
+
+test "on any vehicle, faults strike as if by hand, and a panel works out the same maps" (
+  sketch: Sketch,
+  parking: Parking,
+  drawn: [Mishap; 5],
+) {
+  mishaps = Map.of(drawn, mishap => (mishap.brush, mishap)).values()
+  var by_hand = Gantry(), watcher = Panel(sketch.body(), sketch.marked())
+  by_hand.admit(Frozen.of(sketch.vehicle()))
+  by_hand.move_vehicle(parking.position())
+  by_hand.order_wash()
+
+  var sound = copy by_hand, unwatched = copy by_hand
+  unwatched.order_ahead(mishaps)
+  unwatched.advance_to(1_000_000)
+
+  by_hand.watch_wash(edit sound, edit watcher, mishaps)
+  if state_name(by_hand) != "done" { by_hand.watch_stop(watcher) }
+  by_hand.order_ahead(mishaps)  // This adds just those that never struck.
+  expect poll(unwatched) == poll(by_hand)
+
+  for bay in [by_hand, unwatched] {
+    expect Face.all.map(face => "{map(bay, face)}ok\n").join("") == watcher.map_replies()
   }
 }

@@ -82,6 +82,26 @@ fn hit_every_hose(port: net.Port) {
   if not poll_until(panel, "stopped").ends_with("{lines}ok\n") { panic("a hose isn't reported") }
 }
 
+// Gives every brush both faults, halfway along the largest vehicle, and then repairs them all.
+fn break_every_brush(port: net.Port) {
+  panel = net.connect("127.0.0.1", port)
+  names = [("left", 9), ("right", 9), ("top", 6)].flat_map(((bank, count)) => {
+    List.filled_by(count, slot => "{bank} {slot}")
+  })
+
+  faults = names.flat_map(name => ["fault {name} jam", "fault {name} clog"])
+  for fault in faults { _ = ask(panel, "{fault} at 12500") }
+
+  _ = ask(panel, "move 0 0")
+  _ = ask(panel, "scan")
+  jammed = poll_until(panel, "jammed")
+  if not jammed.contains("\narch 12500\n") { panic("the arch didn't stop at the jam") }
+  if not jammed.contains("off\n{faults.join("\n")}\ncells ") { panic("a fault didn't strike") }
+
+  for name in names { _ = ask(panel, "repair {name}") }
+  if poll_until(panel, "stopped").contains("fault ") { panic("a fault wasn't repaired") }
+}
+
 fn poll_from_many_panels(port: net.Port) {
   var panels = List<net.Conn>()
   for _ in 0..100 { panels.push(net.connect("127.0.0.1", port)) }
@@ -101,6 +121,7 @@ fn main() {
 
   wash_largest_vehicle(port)
   hit_every_hose(port)
+  break_every_brush(port)
   poll_from_many_panels(port)
 
   // On Windows, :term is a kill.
