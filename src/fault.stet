@@ -1,5 +1,6 @@
 // The breakdowns that a panel has asked for. gantry.stet says what they do to the machine.
-import ./arch { Brush, Offset, Pose, brush_count }
+import ./arch { Brush, Jets, Offset, Pose, brush_count }
+import ./safety { is_stuck_out }
 
 // A jam holds a brush where it is, and a clog blocks its jet. A poll lists them in this order.
 pub type FaultKind = jam | clog
@@ -24,6 +25,13 @@ pub fn Faults.is_jammed(self, brush: Brush) -> Bool { @jams[brush] == :struck }
 
 pub fn Faults.is_clogged(self, brush: Brush) -> Bool { @clogs[brush] == :struck }
 
+pub spec fn Faults.keeps_struck(self, earlier: Faults) -> Bool {
+  every brush in 0..24 {
+    (@is_jammed(brush) or not earlier.is_jammed(brush))
+      and (@is_clogged(brush) or not earlier.is_clogged(brush))
+  }
+}
+
 // A new fault replaces one that's waiting, but not one that has struck.
 pub fn Faults.add(edit self, brush: Brush, kind: FaultKind, fault: Fault) {
   if @get(brush, kind) == :struck { return }
@@ -36,6 +44,12 @@ pub fn Faults.add(edit self, brush: Brush, kind: FaultKind, fault: Fault) {
 
 // Strikes every fault that waits for `x`, or for a place before it.
 pub fn Faults.strike_up_to(edit self, x: Int) {
+  claim every brush in 0..24 {
+    (jam, clog) = ((old @jams)[brush], (old @clogs)[brush])
+    @jams[brush] == (if is_due(jam, x) { :struck } else { jam })
+      and @clogs[brush] == if is_due(clog, x) { :struck } else { clog }
+  }
+
   for brush in 0..brush_count {
     if is_due(@jams[brush], x) { @jams[brush] = :struck }
     if is_due(@clogs[brush], x) { @clogs[brush] = :struck }
@@ -51,6 +65,12 @@ pub fn Faults.clear(edit self, brush: Brush) {
 
 // Returns the pose that the machine gets to when it's sent from one to another.
 pub fn Faults.hold(self, from: Pose, take to: Pose) -> Pose {
+  claim result.station == (old to).station
+  claim every brush in 0..24 {
+    result.extensions[brush]
+      == if @is_jammed(brush) { from.extensions[brush] } else { (old to).extensions[brush] }
+  }
+
   for brush in 0..brush_count {
     if @is_jammed(brush) { to.extensions[brush] = from.extensions[brush] }
   }
@@ -58,7 +78,19 @@ pub fn Faults.hold(self, from: Pose, take to: Pose) -> Pose {
   to
 }
 
+pub fn Faults.shut_clogged(self, edit jets: Jets) {
+  claim every brush in 0..24 {
+    jets[brush] == ((old jets)[brush] and not @is_clogged(brush))
+  }
+
+  for brush in 0..brush_count {
+    if @is_clogged(brush) { jets[brush] = false }
+  }
+}
+
 pub fn Faults.has_jammed_brush_out(self, pose: Pose) -> Bool {
+  claim result == is_stuck_out(pose, self)
+
   for brush, extension in pose.extensions {
     if extension > 0 and @is_jammed(brush) { return true }
   }
@@ -67,6 +99,8 @@ pub fn Faults.has_jammed_brush_out(self, pose: Pose) -> Bool {
 }
 
 pub fn Faults.has_free_brush_out(self, pose: Pose) -> Bool {
+  claim result == any brush in 0..24 { not @is_jammed(brush) and pose.extensions[brush] > 0 }
+
   for brush, extension in pose.extensions {
     if extension > 0 and not @is_jammed(brush) { return true }
   }

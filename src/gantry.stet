@@ -8,8 +8,8 @@ import ./outline { is_outline }
 import ./plan { Plan }
 import ./pressure
 import ./safety {
-  after_move, are_clogged_off, are_off, fits_bay, follows, has_retracted, is_reported, is_retracted,
-  is_safe, keeps_speed,
+  after_move, fault_at, are_clogged_off, are_off, fits_bay, follows, has_retracted, is_reported,
+  is_retracted, is_clear, is_safe, is_stuck_out, keeps_speed,
 }
 import ./surface
 import ./vehicle { Vehicle }
@@ -103,6 +103,37 @@ pub type Gantry {
     if (old self).is_stopped() { @keeps_marks(old self) }
   }
 
+  // A jammed brush never moves, and the arch never moves while one is out.
+  claim every method {
+    every brush in 0..24 {
+      if (old @faults).is_jammed(brush) { @pose.extensions[brush] == (old @pose).extensions[brush] }
+    }
+  }
+
+  claim if is_stuck_out(@pose, @faults) { @is_stopped() }
+  claim every method {
+    if is_stuck_out(old @pose, old @faults) { @pose.station == old @pose.station }
+  }
+
+  // Nothing but a move brings a brush into a clearance, or presses it too far into the body.
+  claim every method except [move_vehicle] {
+    every brush in 0..24 {
+      if (old self).is_harmless(brush) { @is_harmless(brush) }
+    }
+  }
+
+  // Nothing but a move, or a jammed brush that's out, stops a wash.
+  claim every method except [move_vehicle] {
+    if @is_stopped() { (old self).is_stopped() or is_stuck_out(@pose, @faults) }
+  }
+
+  // Faults stay through washes and vehicles, and only a repair undoes one that has struck.
+  claim every method except [cause_fault, apply_faults, repair, tick, tick_until, advance_to] {
+    @faults == old @faults
+  }
+
+  claim every method except [repair] { @faults.keeps_struck(old @faults) }
+
   // A clogged jet is off.
   claim are_clogged_off(@jets, @faults)
 
@@ -140,6 +171,21 @@ spec fn Visit.reports_collisions(self, pose: Pose) -> Bool {
 
 pub spec fn Gantry.is_stopped(self) -> Bool { @visit is some(visit) and visit.stage is :stopped }
 
+spec fn Gantry.is_washing(self) -> Bool { @visit is some(visit) and visit.stage is :washing(_) }
+
+// The brush is in, or else it's outside every clearance with no more than its bristles on the body.
+spec fn Gantry.is_harmless(self, brush: Brush) -> Bool {
+  @pose.extensions[brush] == 0
+    or (@visit is some(visit)
+      and is_clear(
+        visit.vehicle.value,
+        visit.position,
+        brush,
+        @pose.station,
+        @pose.extensions[brush],
+      ))
+}
+
 spec fn Gantry.keeps_marks(self, earlier: Gantry) -> Bool {
   if earlier.visit is some(before) { @visit is some(visit) and visit.coverage == before.coverage }
 }
@@ -158,6 +204,7 @@ fn Gantry.refuse_if_jammed(self) {
 pub fn Gantry.pressure_on(self, brush: Brush) -> Int {
   // Wherever the vehicle stands, only a brush that a move caught out can be pressed too hard.
   claim result >= 0 and (result <= 3000 or @is_stopped())
+  claim if @is_harmless(brush) { result <= 3000 }
   claim if @pose.extensions[brush] == 0 { result == 0 }
 
   visit = @visit else return 0
@@ -187,6 +234,7 @@ pub fn Gantry.release(edit self) {
     == ((old @visit) is some(before)
       and before.stage is :parked | :stopped | :done
       and is_retracted(old @pose))
+  claim (fails :jammed) == is_stuck_out(old @pose, old @faults)
   claim if succeeds { @visit is none } else { identical(self, old self) }
 
   @refuse_if_jammed()
@@ -207,6 +255,7 @@ pub fn Gantry.order_wash(edit self) {
       and visit.coverage.marks.all(mark => mark is :missed)
   }
 
+  claim (fails :jammed) == is_stuck_out(old @pose, old @faults)
   claim if fails { identical(self, old self) }
 
   @refuse_if_jammed()
@@ -227,6 +276,7 @@ pub fn Gantry.rescan(edit self) {
       and is_retracted(old @pose)
       and fits_bay(before.position))
   claim if succeeds { @visit is some(visit) and visit.stage is :scanning_out(_) }
+  claim (fails :jammed) == is_stuck_out(old @pose, old @faults)
   claim if fails { identical(self, old self) }
 
   @refuse_if_jammed()
@@ -276,6 +326,21 @@ fn Visit.record_collisions(edit self, pose: Pose) {
 }
 
 pub fn Gantry.cause_fault(edit self, brush: Brush, kind: FaultKind, fault: Fault) {
+  claim never panics
+
+  // A scan or a wash goes on, unless a brush is now jammed out.
+  claim is_stuck_out(@pose, @faults) or identical(@visit, old @visit)
+
+  // It replaces this brush's fault of this kind, unless that one has struck, and no other.
+  claim every other in 0..24 {
+    every other_kind: FaultKind {
+      was = (old @faults).get(other, other_kind)
+      is_replaced = other == brush and other_kind == kind and was != :struck
+      @faults.get(other, other_kind)
+        == fault_at(if is_replaced { fault } else { was }, (old self).is_washing(), @pose)
+    }
+  }
+
   var faults = @faults
   faults.add(brush, kind, fault)
   @apply_faults(faults)
@@ -284,18 +349,32 @@ pub fn Gantry.cause_fault(edit self, brush: Brush, kind: FaultKind, fault: Fault
 // Takes on these faults, strikes those that a wash has reached, and has them take effect. All that
 // are due strike before any of them stops the wash.
 fn Gantry.apply_faults(edit self, take faults: Faults) {
-  @faults = faults
-  edit visit = @visit else return
-  if visit.stage is :washing(_) { @faults.strike_up_to(arch.x_of(@pose.station)) }
+  proved require faults.keeps_struck(@faults)
+  claim if identical(old faults, old @faults) and not (old self).is_washing() {
+    identical(self, old self)
+  }
 
-  for brush, edit is_on in @jets { is_on = is_on and not @faults.is_clogged(brush) }
-  if @faults.has_jammed_brush_out(@pose) {
+  @faults = faults
+  if @visit?.stage is some(:washing(_)) { @faults.strike_up_to(arch.x_of(@pose.station)) }
+
+  @faults.shut_clogged(edit @jets)
+  if @faults.has_jammed_brush_out(@pose) and edit @visit is some(visit) {
     visit.stage = :stopped
     @jets = arch.jets_off
   }
 }
 
 pub fn Gantry.repair(edit self, brush: Brush) {
+  claim never panics
+  claim succeeds == not (old self).is_under_way()
+  claim if fails { identical(self, old self) }
+  claim every other in 0..24 {
+    every kind: FaultKind {
+      @faults.get(other, kind)
+        == if succeeds and other == brush { none } else { (old @faults).get(other, kind) }
+    }
+  }
+
   if @is_under_way() { fail Refusal.busy }
   @faults.clear(brush)
 }
@@ -334,9 +413,12 @@ fn Gantry.tick_until(edit self, now: Int) {
 }
 
 fn Gantry.tick(edit self) {
+  proved require @ticks < Int.max_value()
+  claim never panics
   claim keeps_speed(old @pose, @pose)
   claim if (old self).is_stopped() { has_retracted(old @pose, @pose, 1, @faults) }
   claim @ticks == old @ticks + 1
+  claim if not (old self).is_moving() { identical(self, Gantry { ..old self, ticks: @ticks }) }
 
   // Marks are earned by the pose and the jets that a poll now shows, where the vehicle now stands.
   // A fault that strikes after the washing may have turned off any jet that was working till then.
@@ -349,6 +431,14 @@ fn Gantry.tick(edit self) {
       }
   }
 
+  // A tick strikes just the faults that are due, if it leaves a wash going or they stop that wash.
+  claim every brush in 0..24 {
+    every kind: FaultKind {
+      is_washing = @is_washing() or (@is_stopped() and not (old self).is_stopped())
+      @faults.get(brush, kind) == fault_at((old @faults).get(brush, kind), is_washing, @pose)
+    }
+  }
+
   // A safe pose is clear for one station either way, so with a brush out the arch goes no farther.
   claim (is_retracted(old @pose) and is_retracted(@pose))
     or 0 <= @pose.station - old @pose.station <= 1
@@ -357,7 +447,10 @@ fn Gantry.tick(edit self) {
   edit visit = @visit else return
   match visit.stage {
     :parked | :done => {}
-    :stopped => @pose = @faults.hold(@pose, @pose.drawn_back())
+    :stopped => {
+      @pose = @faults.hold(@pose, @pose.drawn_back())
+      prove if not (old self).is_moving() { identical(@pose, old @pose) }
+    }
     :scanning_out(plan) => {
       if @pose.station < plan.value.last_station() {
         @pose.station = min(@pose.station + scan_speed, plan.value.last_station())

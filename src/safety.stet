@@ -2,7 +2,7 @@
 // and with README.md's own numbers, so that a slip in the planner's geometry can't hide here too.
 import ./arch { Brush, Jets, Pose, Position }
 import ./collision { Collision }
-import ./fault { Faults }
+import ./fault { Fault, Faults }
 import ./geometry { Block, Point }
 import ./surface { Cell }
 import ./vehicle { Fitting, FittingKind, Vehicle }
@@ -215,6 +215,10 @@ pub spec fn has_retracted(from: Pose, to: Pose, ticks: Int, faults: Faults) -> B
   }
 }
 
+pub spec fn is_stuck_out(pose: Pose, faults: Faults) -> Bool {
+  any brush in 0..24 { faults.is_jammed(brush) and pose.extensions[brush] > 0 }
+}
+
 // Every brush is where the plan has it, except that a jammed one is in.
 pub spec fn follows(pose: Pose, planned: Pose, faults: Faults) -> Bool {
   every brush in 0..24 {
@@ -228,4 +232,10 @@ pub spec fn are_off(jets: Jets) -> Bool {
 
 pub spec fn are_clogged_off(jets: Jets, faults: Faults) -> Bool {
   every brush in 0..24 { not (jets[brush] and faults.is_clogged(brush)) }
+}
+
+// What a fault has to be, once the machine has taken this pose.
+pub spec fn fault_at(fault: Fault?, is_washing: Bool, pose: Pose) -> Fault? {
+  is_reached = fault is some(:waiting(x)) and 100 * pose.station - 3500 >= x
+  if is_washing and is_reached { :struck } else { fault }
 }
