@@ -49,14 +49,16 @@ Requests are lines of text. A reply is any lines of data, and then `ok` or `erro
 | Request | What it does | Errors |
 |-|-|-|
 | `vehicle NAME`, a description, `end` | Parks a vehicle on the bay's mark | `bad_vehicle line N: WHY`, `occupied` |
-| `wash` | Scans the vehicle and washes it, with a fresh map | `busy`, `stopped`, `out_of_bay` |
+| `wash` | Scans the vehicle and washes it, with a fresh map | `jammed`, `busy`, `stopped`, `out_of_bay` |
 | `move X Y` | Moves the vehicle to X behind the mark and Y to its right. That stops any scan or wash | |
-| `scan` | Restarts a stopped wash with a new scan, once the brushes are in. The map is kept | `not_stopped`, `busy`, `out_of_bay` |
-| `leave` | Empties the bay, if the machine is at rest | `busy` |
-| `poll` | Reports the state, the brushes and the count of cells | |
+| `scan` | Restarts a stopped wash with a new scan, once the brushes are in. The map is kept | `jammed`, `not_stopped`, `busy`, `out_of_bay` |
+| `leave` | Empties the bay, if the machine is at rest | `jammed`, `busy` |
+| `fault BANK SLOT KIND`, with or without `at X` | Jams a brush or clogs its jet, now or when a wash gets to X | |
+| `repair BANK SLOT` | Clears that brush's faults, unless a scan or a wash is under way | `busy` |
+| `poll` | Reports the state, the brushes, the faults and the count of cells | |
 | `map FACE` | Draws the `left`, `right`, `top`, `front` or `rear` | |
 
-In an empty bay, all but `vehicle` and `poll` give `no_vehicle`. After `bad_command`, `too_long` or `server_full`, the connection closes.
+In an empty bay, all but `vehicle`, `fault`, `repair` and `poll` give `no_vehicle`. After `bad_command`, `too_long` or `server_full`, the connection closes.
 
 **A description** has two kinds of line:
 - `section LENGTH HEIGHT:WIDTH …` adds a row of the grid behind the last one. Each pair gives the body's width up to that height, so `300:0 1100:1800` is open below 300, and 1800 wide from there to 1100. A body is the same on both sides, except that an odd millimeter of width goes on the right. So mark anything that sticks out on one side as a fitting.
@@ -64,10 +66,11 @@ In an empty bay, all but `vehicle` and `poll` give `no_vehicle`. After `bad_comm
 
 **A poll** has these lines. An empty bay has no `vehicle`, `cells` or `collision`.
 
-    state STATE                            empty, parked, scanning, washing, retracting, stopped or done
+    state STATE                            empty, parked, scanning, washing, retracting, jammed, stopped or done
     vehicle NAME X Y                       where it stands
     arch X                                 measured from the mark
     brush BANK SLOT EXTENSION PRESSURE JET 24 of these, as in "brush left 2 1610 3000 off"
+    fault BANK SLOT KIND                   one for each fault, with " at X" while it waits
     cells brushed N jetted N missed N      a cell is missed until something washes it
     collision N KIND HOW                   one for each fitting that has collided, as in "collision 1 mirror hit"
 
@@ -79,6 +82,13 @@ Cells are the 100 mm squares of the body that can be seen from the five sides. S
 - The line stays until the vehicle leaves, through later moves, scans and washes. `near` can become `hit`, but never the reverse. A collision changes nothing else.
 
 A vehicle that has been moved across the arch's frame isn't reported. A panel can see that from its position.
+
+**A fault** is a `jam` or a `clog`, and a brush has at most one of each. A poll lists them in the order of the brushes, `jam` first. They belong to the machine, and stay through washes and vehicles until they're repaired.
+- `fault` is accepted in every state, and without `at` it strikes at once. With `at`, it waits until the state is `washing` and the arch is at X or beyond, and strikes as if it had been sent just after that tick. X is at most 1,000,000 either way. A new `fault` replaces one that's waiting, but not one that has struck.
+- A clog turns that jet off, and it washes nothing more. Its brush and the wash go on.
+- A jam holds the brush at the extension that it has. If it's in, scans and washes go on without it, and its jet works from there.
+- If a jammed brush is out, a wash stops as it does for a move. The state is `retracting` while any brush that can move is out, and then `jammed`. `wash`, `scan` and `leave` give `error jammed` ahead of any other error. A `move` is still accepted, and can press on that brush or collide with it.
+- After `repair`, a freed brush retracts at full speed, and the wash stays stopped until `scan`.
 
 **A map** is `map FACE COLUMNS ROWS`, and then a character for each 100 mm square. Both sides and the top have the nose in the first column, and both ends have the vehicle's left there. The first row is the highest, or on the top, the rightmost. On the front and the rear, a cell that's up to 1500 behind a fitting stays missed, even where the side jet has a clear line to it.
 
@@ -92,24 +102,26 @@ A vehicle that has been moved across the arch's frame isn't reported. A panel ca
 
 **Proved of the simulated gantry,** for every vehicle that it admits and any order of commands:
 - During a scan or a wash, no brush is inside a fitting's clearance or more than 60 mm into the body. The clearances hold between ticks too. This is about the vehicle that was admitted, where the last move put it.
-- Wherever the vehicle stands, a pressure reads over 3000 Pa only while that brush draws back after a move. A brush that is in reads 0.
+- Nothing but a move brings a brush into a clearance or a pressure over 3000 Pa, so faults alone never do. Such a pressure lasts only while the wash is stopped, and that brush draws back or is jammed. A brush that is in reads 0.
 - No brush moves more than 200 mm in a tick, and nothing but a tick moves one. Catching up with the clock is the same as running every tick.
-- A move during a scan or a wash always stops it. The arch then stands still and every brush retracts at full speed. It stays stopped, with its jets off and its maps as they were, until a new scan starts or the vehicle leaves. A moving vehicle can still run into a brush that isn't in yet.
+- A move during a scan or a wash always stops it, and so does a jammed brush that's out. Nothing else does. The arch then stands still and every brush that isn't jammed retracts at full speed. It stays stopped, with its jets off and its maps as they were, until a new scan starts or the vehicle leaves. A moving vehicle can still run into a brush that isn't in yet.
+- A jammed brush never moves, and the arch never moves while one is out. A clogged jet is off.
+- `fault` and `repair` change just the faults that they name. A waiting fault strikes as soon as a wash has the arch at its place or beyond, and not before. Nothing else changes a fault.
 - Whenever a brush that's out is on a fitting, that fitting is on record as `hit`, and whenever one is in its clearance, as `near` or `hit`. A vehicle arrives with no collisions. A move adds just those at the place where it ends, so none if the brushes are in, and never turns `hit` into `near`. Nothing else changes the record until the vehicle leaves.
 - Each square of a face that has some of the body behind its middle has exactly one cell, and no other square has any. Every cell has exactly one mark, and the three counts are the counts of those marks.
-- Cells start as missed. A tick marks one as brushed only if a brush of its own bank is on its middle, where the vehicle then stands. It marks one as jetted only if a jet of that bank is on, has it in range, and no fitting is in the way. No mark gets worse until a new `wash`.
-- What a brush is on as it washes is marked brushed, and what a jet reaches is never left missed, unless it's on the front or the rear with a fitting straight in front of it. That the brushes go out as far as they safely can is only tested.
-- `vehicle`, `wash`, `move`, `scan` and `leave` are accepted in just the states that allow them.
+- Cells start as missed. A tick marks one as brushed only if a brush of its own bank is on its middle, where the vehicle then stands. It marks one as jetted only if a jet of that bank isn't clogged, has it in range, and no fitting is in the way. That jet shows as on, unless a fault has struck since. No mark gets worse until a new `wash`.
+- What a brush is on as it washes is marked brushed, and what a jet that isn't clogged reaches is never left missed, unless it's on the front or the rear with a fitting straight in front of it. That the brushes go out as far as they safely can is only tested.
+- `vehicle`, `wash`, `move`, `scan`, `leave`, `fault` and `repair` are accepted in just the states that allow them. `wash`, `scan` and `leave` are refused as `jammed` just when a jammed brush is out.
 
 **Proved of what's read and written:**
 - If a description is accepted, the vehicle has every fitting and section that its lines give, with their numbers, and nothing else. No line is dropped as a description is read, and the gantry is given the vehicle that was parsed. Which descriptions are accepted is only tested.
 - A `move` that succeeds gives the gantry the two numbers on its line, and no command but `scan` asks it to restart a stopped wash.
 - A poll ends with its count of missed cells, and then one line for each fitting that has a collision on record, in order, with its number, its kind and `hit` or `near`.
 - A map's text has each cell's mark in that cell's square, and a dot in every other, facing the way that's described above.
-- Parsing a description, admitting a vehicle, `wash`, `move`, `scan`, a tick, and writing a poll or a map can't panic, unless memory or time runs out.
+- Parsing a description, admitting a vehicle, `wash`, `move`, `scan`, causing or repairing a fault, a tick, and writing a poll or a map can't panic, unless memory or time runs out.
 
 The claims describe the machine, a description, a map and the collision lines a second time, in src/safety.stet, src/description.stet, src/outline.stet and src/drawing.stet. So a change to one of those rules has to be made there too.
 
-**Only tested:** telling the commands apart, the loop that passes each request and its description on and sends the reply, which error a refusal gives, the rest of a poll's text, that a collision changes nothing else, the exact pressure readings, that a jet is off unless it has a cell to wash, that a wash comes to its end, timing, and several panels acting at once. In one test a panel describes generated vehicles over the protocol, polls every tick of a wash that's stopped and restarted, and checks the replies against maps and collisions that it works out for itself.
+**Only tested:** telling the commands apart, reading a `fault` or a `repair` line, the loop that passes each request and its description on and sends the reply, which error any other refusal gives, the rest of a poll's text, including its state and its `fault` lines, that a collision changes nothing else, the exact pressure readings, that a jet is off unless it has a cell to wash, that a wash comes to its end, timing, and several panels acting at once. In one test a panel describes generated vehicles over the protocol, polls every tick of a wash that's stopped and restarted, and checks the replies against maps and collisions that it works out for itself. In another it follows washes with generated faults, beside the same wash with none, and checks that a fault that waits does just what one sent by hand does.
 
 None of these rules rests on a check at run time.
