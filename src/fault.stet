@@ -21,9 +21,17 @@ pub fn Faults.get(self, brush: Brush, kind: FaultKind) -> Fault? {
   }
 }
 
-pub fn Faults.is_jammed(self, brush: Brush) -> Bool { @jams[brush] == :struck }
+pub fn Faults.is_jammed(self, brush: Brush) -> Bool {
+  claim result == (@get(brush, :jam) == :struck)
 
-pub fn Faults.is_clogged(self, brush: Brush) -> Bool { @clogs[brush] == :struck }
+  @jams[brush] == :struck
+}
+
+pub fn Faults.is_clogged(self, brush: Brush) -> Bool {
+  claim result == (@get(brush, :clog) == :struck)
+
+  @clogs[brush] == :struck
+}
 
 pub spec fn Faults.keeps_struck(self, earlier: Faults) -> Bool {
   every brush in 0..24 {
