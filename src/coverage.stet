@@ -115,12 +115,12 @@ fn touches(brush: Brush, pose: Pose, position: Position, cell: Cell) -> Bool {
 
 // A jet covers its brush's trailing half, where the brush has had its last chance at a cell.
 fn can_jet(brush: Brush, pose: Pose, position: Position, cell: Cell, faults: Faults) -> Bool {
-  if cell.is_shielded or arch.bank_of(brush) != bank_for(cell) or faults.is_clogged(brush) {
-    return false
-  }
+  if cell.is_shielded or arch.bank_of(brush) != bank_for(cell) { return false }
 
   spray = arch.brush_block(brush, pose.station, pose.extensions[brush] + arch.jet_range, position)
-  spray.has(cell.center) and cell.center.x < spray.x.low + arch.station_spacing
+  spray.has(cell.center)
+    and cell.center.x < spray.x.low + arch.station_spacing
+    and not faults.is_clogged(brush)
 }
 
 pub data Tally { brushed: Int, jetted: Int, missed: Int }
