@@ -15,6 +15,8 @@ None.
 9. A jammed brush never moves, and the arch never moves while one is out.
 10. Faults alone, with no `move`, never bring a brush into a clearance or a pressure over 3000.
 11. A fault, struck or waiting, stays through washes and vehicles until it's repaired. With no fault, no reply shows that faults exist.
+12. A `repair` never stops or delays a scan or a wash, and changes no other brush's path, jet or faults.
+13. A wash whose faults were all repaired during its scan is just like a sound one.
 
 ## Other rules
 - A body is the same on both sides.
@@ -34,6 +36,7 @@ None.
 - A fault's BANK and SLOT are spelled just as a poll spells them, so `02` and `+2` are bad commands. Its X is read as `move` reads a number.
 - All the waiting faults that are due in one tick strike together, even if one of them stops the wash. What that tick washed stays on the map.
 - The tick that ends a wash leaves the state `done`, so a fault that waits for that last place, or one beyond it, goes on waiting.
+- A brush that's freed during a wash goes out at full speed from the next tick, but never beyond its usual path. It does so even if it has nothing left to wash. Until it's back on that path, it and its jet wash what they reach from where it is.
 - Any panel may give any order.
 - Nothing is saved, so a restart empties the bay and clears every fault.
 - A connection is closed if it's silent for a minute, or takes a minute to send one request. The wash goes on.
