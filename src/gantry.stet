@@ -366,7 +366,7 @@ fn Gantry.apply_faults(edit self, take faults: Faults) {
 
 pub fn Gantry.repair(edit self, brush: Brush) {
   claim never panics
-  claim succeeds == not (old self).is_under_way()
+  claim succeeds == not (old self).is_washing()
   claim if fails { identical(self, old self) }
   claim every other in 0..24 {
     every kind: FaultKind {
@@ -375,7 +375,7 @@ pub fn Gantry.repair(edit self, brush: Brush) {
     }
   }
 
-  if @is_under_way() { fail Refusal.busy }
+  if @visit?.stage is some(:washing(_)) { fail Refusal.busy }
   @faults.clear(brush)
 }
 

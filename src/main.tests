@@ -425,16 +425,19 @@ test "a fault or a repair that isn't well formed is a bad command" with scenario
   })
 }
 
-test "a repair is refused just during a scan or a wash" with scenarios {
+test "a repair is refused just during a wash" with scenarios {
   with_server(() => {
     expect send("a", "{describe_van}repair top 0\nfault top 0 clog\nwash\n") == "ok\n".repeat(4)
-    for state in ["scanning", "washing"] {
-      expect send("a", "repair top 0\nrepair top 1\n") == "error busy\nerror busy\n"
-      poll = poll_after("")
-      expect poll.state == state and poll.faults == ["fault top 0 clog"]
-      wait(25s)
-    }
+    scanning = poll_after("repair top 0\nrepair top 1\n")
+    expect scanning.state == "scanning" and scanning.faults == []
 
+    wait(25s)
+    expect send("a", "fault top 0 clog\nrepair top 0\nrepair top 1\n")
+      == "ok\nerror busy\nerror busy\n"
+    washing = poll_after("")
+    expect washing.state == "washing" and washing.faults == ["fault top 0 clog"]
+
+    wait(25s)
     poll = poll_after("move 0 0\nrepair top 0\n")
     expect poll.state == "retracting" and poll.faults == []
   })
@@ -485,10 +488,8 @@ test "a clog turns just its own jet off, at once" with scenarios {
 test "a wash goes on without a brush that is jammed in, whose jet still works" with scenarios {
   with_server(() => {
     var clock = wash_van_after("fault left 2 jam\n")
-    for state in ["scanning", "washing"] {
-      expect polls_until(edit clock, state).all(poll => poll.brushes[2].extension == 0)
-      expect send("a", "repair left 2\n") == "error busy\n"
-    }
+    expect polls_until(edit clock, "washing").all(poll => poll.brushes[2].extension == 0)
+    expect send("a", "repair left 2\n") == "error busy\n"
 
     expect polls_until(edit clock, "done").all(poll => poll.brushes[2].extension == 0)
     expect poll_after("").cells == counts(2085, 780, 315)
@@ -602,5 +603,25 @@ test "when a jam races a repair, the brush ends up either held or in" with scena
       expect poll.state == "jammed" and poll.extensions().sum() == 1610
       expect poll.faults == ["fault left 2 jam", "fault left 2 clog"]
     }
+  })
+}
+
+// The scan turns back in tick 24, and its last tick in the state `scanning` is 46.
+test "faults that are repaired during the scan leave a sound wash" with scenarios {
+  ticks = each(0, 24, 46)
+  var sound = List<Poll>()
+  with_server(() => {
+    var clock = wash_van_after("")
+    sound = polls_until(edit clock, "done")
+  })
+
+  with_server(() => {
+    var clock = wash_van_after("fault left 2 jam\nfault left 2 clog\n")
+    for _ in 0..ticks { expect poll_next_tick(edit clock).faults.size == 2 }
+
+    repaired = poll_after("repair left 2\n")
+    expect repaired.state == "scanning" and repaired.faults == []
+    expect polls_until(edit clock, "done") == sound[ticks..]
+    expect poll_after("").cells == counts(2256, 917, 7)
   })
 }
