@@ -8,8 +8,8 @@ import ./outline { is_outline }
 import ./plan { Plan }
 import ./pressure
 import ./safety {
-  after_move, fault_at, are_clogged_off, are_off, fits_bay, follows, has_retracted, is_reported,
-  is_retracted, is_clear, is_safe, is_stuck_out, keeps_speed,
+  after_move, fault_at, are_clogged_off, are_off, fits_bay, has_retracted, is_reported,
+  is_retracted, is_clear, is_safe, is_stuck_out, keeps_speed, stays_within,
 }
 import ./surface
 import ./vehicle { Vehicle }
@@ -54,7 +54,7 @@ pub type Gantry {
   pub readonly faults: Faults = Faults {},
   pub readonly visit: Visit? = none,
 }
-  // Brushes are out only along a plan for where the vehicle stands, or while a wash is stopped.
+  // Brushes are out only within a plan for where the vehicle stands, or while a wash is stopped.
   claim if @visit is some(visit) { visit.allows(@pose, @faults) } else { is_retracted(@pose) }
 
   // No brush is in a clearance or pressed too far into the body, during a scan or a wash.
@@ -153,7 +153,7 @@ spec fn Visit.allows(self, pose: Pose, faults: Faults) -> Bool {
     :washing(plan) => {
       @suits(plan.value)
         and pose.station + 1 < plan.poses.size
-        and follows(pose, plan.poses[pose.station], faults)
+        and stays_within(pose, plan.poses[pose.station], faults)
     }
     :stopped => true
   }
@@ -366,16 +366,13 @@ fn Gantry.apply_faults(edit self, take faults: Faults) {
 
 pub fn Gantry.repair(edit self, brush: Brush) {
   claim never panics
-  claim succeeds == not (old self).is_washing()
-  claim if fails { identical(self, old self) }
+  claim succeeds
   claim every other in 0..24 {
     every kind: FaultKind {
-      @faults.get(other, kind)
-        == if succeeds and other == brush { none } else { (old @faults).get(other, kind) }
+      @faults.get(other, kind) == if other == brush { none } else { (old @faults).get(other, kind) }
     }
   }
 
-  if @visit?.stage is some(:washing(_)) { fail Refusal.busy }
   @faults.clear(brush)
 }
 
@@ -463,7 +460,7 @@ fn Gantry.tick(edit self) {
       if @pose.station == 0 { visit.stage = :washing(plan) }
     }
     :washing(plan) => {
-      @pose = @faults.hold(@pose, plan.poses[@pose.station + 1])
+      @pose = @faults.hold(@pose, @pose.toward(plan.poses[@pose.station + 1]))
       @jets = visit.coverage.wash(@pose, visit.position, @faults)
       if @pose.station == plan.value.last_station() { visit.stage = :done }
     }

@@ -425,19 +425,19 @@ test "a fault or a repair that isn't well formed is a bad command" with scenario
   })
 }
 
-test "a repair is refused just during a wash" with scenarios {
+test "a repair is accepted during a scan, a wash and a stop, and changes nothing else"
+    with scenarios {
   with_server(() => {
     expect send("a", "{describe_van}repair top 0\nfault top 0 clog\nwash\n") == "ok\n".repeat(4)
-    scanning = poll_after("repair top 0\nrepair top 1\n")
-    expect scanning.state == "scanning" and scanning.faults == []
+    for state in ["scanning", "washing"] {
+      before = poll_after("")
+      expect before.state == state and before.faults == ["fault top 0 clog"]
+      expect poll_after("repair top 1\n") == before
+      expect poll_after("repair top 0\n") == Poll { ..before, faults: [] }
+      expect poll_after("fault top 0 clog\n") == before
+      wait(25s)
+    }
 
-    wait(25s)
-    expect send("a", "fault top 0 clog\nrepair top 0\nrepair top 1\n")
-      == "ok\nerror busy\nerror busy\n"
-    washing = poll_after("")
-    expect washing.state == "washing" and washing.faults == ["fault top 0 clog"]
-
-    wait(25s)
     poll = poll_after("move 0 0\nrepair top 0\n")
     expect poll.state == "retracting" and poll.faults == []
   })
@@ -488,9 +488,6 @@ test "a clog turns just its own jet off, at once" with scenarios {
 test "a wash goes on without a brush that is jammed in, whose jet still works" with scenarios {
   with_server(() => {
     var clock = wash_van_after("fault left 2 jam\n")
-    expect polls_until(edit clock, "washing").all(poll => poll.brushes[2].extension == 0)
-    expect send("a", "repair left 2\n") == "error busy\n"
-
     expect polls_until(edit clock, "done").all(poll => poll.brushes[2].extension == 0)
     expect poll_after("").cells == counts(2085, 780, 315)
     expect poll_after("leave\n").faults == ["fault left 2 jam"]
@@ -588,20 +585,25 @@ test "a move can press on a jammed brush, or carry a fitting into it" with scena
 test "when a jam races a repair, the brush ends up either held or in" with scenarios {
   with_server(() => {
     _ = wash_van_to(3000)
+    _ = poll_after("fault left 2 jam at 7000\n")
     orders = ["fault left 2 jam\n", "repair left 2\n", "fault left 2 clog\n"]
-    replies = simulate(only: [], () => tasks.map_index(3, i => send("panel-{i}", orders[i])))
-    expect replies[0] == "ok\n" and replies[2] == "ok\n"
+    replies =
+      simulate(only: [], () => tasks.map_index(3, i => send("panel-{i}", "{orders[i]}poll\n")))
+    expect replies.all(reply => reply.starts_with("ok\nstate "))
 
-    // The repair is refused unless the jam has already stopped the wash.
+    // The panels' own polls show the order. Until the repair, the brush has a jam of either sort.
+    (repaired, clogged) = (panel.read_poll(replies[1]), panel.read_poll(replies[2]))
     wait(13s)
     poll = poll_after("")
-    if replies[1] == "ok\n" {
+    has_clog = poll.faults.has("fault left 2 clog")
+    if repaired.state == "washing" {
+      expect poll.state == "jammed" and poll.extensions().sum() == 1610
+      expect poll.faults.has("fault left 2 jam")
+      expect has_clog == not clogged.faults.has("fault left 2 jam at 7000")
+    } else {
       expect poll.state == "stopped" and poll.extensions().sum() == 0
       expect not poll.faults.has("fault left 2 jam")
-    } else {
-      expect replies[1] == "error busy\n"
-      expect poll.state == "jammed" and poll.extensions().sum() == 1610
-      expect poll.faults == ["fault left 2 jam", "fault left 2 clog"]
+      expect has_clog == (clogged.faults == ["fault left 2 clog"])
     }
   })
 }
@@ -623,5 +625,130 @@ test "faults that are repaired during the scan leave a sound wash" with scenario
     expect repaired.state == "scanning" and repaired.faults == []
     expect polls_until(edit clock, "done") == sound[ticks..]
     expect poll_after("").cells == counts(2256, 917, 7)
+  })
+}
+
+// Polls in every tick, up to the one in which a wash has the arch at `x`.
+fn wash_on_to(edit clock: Int, x: Int) -> Poll {
+  loop {
+    poll = poll_next_tick(edit clock)
+    if poll.state == "washing" and poll.arch == x { return poll }
+    expect poll.state is "scanning" | "washing"
+  }
+}
+
+// Lets a wash of README.md's van go on, and returns the poll from the tick that ends a sound one.
+fn poll_at_end(began: Int) -> Poll {
+  var clock = began + 80_000
+  expect poll_next_tick(edit clock).state == "washing"
+  poll = poll_next_tick(edit clock)
+  expect poll.state == "done" and poll.arch == 8000
+  poll
+}
+
+// Washes that van with these faults, and gives the repairs with the arch at `x`. Returns the time
+// at which the wash began, and the time of the repairs.
+fn repair_van_at(x: Int, faults: Str, repairs: Str = "repair left 2\n") -> (Int, Int) {
+  began = wash_van_after(faults)
+  var clock = began
+  _ = wash_on_to(edit clock, x)
+  expect poll_after(repairs).state == "washing"
+  (began, clock)
+}
+
+test "a brush that is freed ahead of the nose washes as a sound one does" with scenarios {
+  x = each(-3500, -2000)
+  with_server(() => {
+    var (began, clock) = repair_van_at(x, "fault left 2 jam\n")
+    _ = wash_on_to(edit clock, 3000)
+    expect send("a", "poll\n").contains("\nbrush left 2 1610 3000 off\n")
+    expect poll_at_end(began).cells == counts(2256, 917, 7)
+  })
+}
+
+test "a brush that is freed beside the body goes out at full speed, up to its path" with scenarios {
+  with_server(() => {
+    var (_, clock) = repair_van_at(500, "fault left 2 jam\n")
+    expect poll_after("").brushes[2].extension == 0
+
+    // Its path keeps to 1150 until it has passed the mirror.
+    expect polls_until(edit clock, "done")[..14].map(poll => poll.brushes[2].extension)
+      == [200, 400, 600, 800, 1000, 1150, 1150, 1150, 1150, 1150, 1350, 1550, 1610, 1610]
+  })
+}
+
+test "a brush that is freed past the tail stays in" with scenarios {
+  x = each(6000, 7500)
+  with_server(() => {
+    var (_, clock) = repair_van_at(x, "fault left 2 jam\n")
+    polls = [poll_after("")] + polls_until(edit clock, "done")
+    expect polls.all(poll => poll.faults == [] and poll.brushes[2].extension == 0)
+
+    poll = poll_after("")
+    expect poll.arch == 8000 and poll.cells == counts(2085, 780, 315)
+  })
+}
+
+test "a jet that is cleared washes the rear, and the front stays missed" with scenarios {
+  x = each(2000, 4000)
+  with_server(() => {
+    (began, _) = repair_van_at(x, "fault left 2 clog\n")
+    expect poll_at_end(began).cells == counts(2256, 830, 94)
+    expect send("a", "map front\n").count("X") == 50 and send("a", "map rear\n").count("X") == 0
+  })
+}
+
+test "a jet that is cleared works again from the next tick" with scenarios {
+  with_server(() => {
+    var (_, clock) = repair_van_at(1200, "fault left 2 clog\n")
+    expect not poll_after("").brushes[2].is_jetting
+    expect poll_next_tick(edit clock).brushes[2].is_jetting
+  })
+}
+
+test "a waiting fault that is repaired never strikes" with scenarios {
+  x = each(0, 2900)
+  with_server(() => {
+    (began, _) = repair_van_at(x, "fault left 2 jam at 2950\n")
+    poll = poll_at_end(began)
+    expect poll.faults == [] and poll.cells == counts(2256, 917, 7)
+  })
+}
+
+test "a repair during a wash leaves another brush's fault" with scenarios {
+  x = each(2000, 4000)
+  with_server(() => {
+    (began, _) =
+      repair_van_at(x, "fault left 2 clog\nfault right 2 clog\n", "repair left 2\nrepair top 0\n")
+    poll = poll_at_end(began)
+    expect poll.faults == ["fault right 2 clog"] and poll.cells == counts(2256, 730, 194)
+  })
+}
+
+test "a brush that was repaired can jam later in the same wash" with scenarios {
+  x = each(2000, 3000)
+  with_server(() => {
+    var (_, clock) = repair_van_at(x, "fault left 2 clog\n")
+    _ = poll_after("fault left 2 jam at 4000\n")
+    _ = polls_until(edit clock, "jammed")
+    reply = send("a", "poll\n")
+    expect reply.contains("\narch 4000\n") and reply.contains("\nbrush left 2 1610 3000 off\n")
+    expect reply.contains("\n{counts(1730, 490, 960)}\n")
+
+    expect poll_after("repair left 2\n").state == "retracting"
+    expect polls_until(edit clock, "stopped").all(poll => poll.cells == counts(1730, 490, 960))
+    expect send("a", "wash\n") == "error stopped\n"
+  })
+}
+
+test "a freed brush that jams on its way out stops the wash, unless it's still in" with scenarios {
+  with_server(() => {
+    var (_, clock) = repair_van_at(2000, "fault left 2 jam\n")
+    expect poll_after("fault left 2 jam\nrepair left 2\nfault left 2 jam at 2200\n").state
+      == "washing"
+
+    _ = polls_until(edit clock, "jammed")
+    poll = poll_after("")
+    expect poll.arch == 2200 and poll.brushes[2].extension == 400
   })
 }

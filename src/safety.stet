@@ -219,10 +219,10 @@ pub spec fn is_stuck_out(pose: Pose, faults: Faults) -> Bool {
   any brush in 0..24 { faults.is_jammed(brush) and pose.extensions[brush] > 0 }
 }
 
-// Every brush is where the plan has it, except that a jammed one is in.
-pub spec fn follows(pose: Pose, planned: Pose, faults: Faults) -> Bool {
+// No brush is farther out than the plan has it, and a jammed one is in.
+pub spec fn stays_within(pose: Pose, planned: Pose, faults: Faults) -> Bool {
   every brush in 0..24 {
-    pose.extensions[brush] == if faults.is_jammed(brush) { 0 } else { planned.extensions[brush] }
+    pose.extensions[brush] <= if faults.is_jammed(brush) { 0 } else { planned.extensions[brush] }
   }
 }
 
