@@ -1,6 +1,6 @@
 import ./arch { Position }
 import ./fleet { Parking, Sketch }
-import ./panel { Panel, Poll }
+import ./panel { Panel, Poll, Reading }
 
 test "the five maps show every cell once, just as a poll counts them" (
   sketch: Sketch,
@@ -194,4 +194,90 @@ test "on any vehicle, faults strike as if by hand, and a panel works out the sam
   for bay in [by_hand, unwatched] {
     expect Face.all.map(face => "{map(bay, face)}ok\n").join("") == watcher.map_replies()
   }
+}
+
+// A brush that is broken before the wash is ordered, and repaired when the arch gets to a place.
+data Outage { brush: Brush, is_jammed: Bool, is_clogged: Bool, until: Place }
+
+fn Gantry.break_ahead(edit self, outages: [Outage]) {
+  for outage in outages {
+    if outage.is_jammed { @cause_fault(outage.brush, :jam, :struck) }
+    if outage.is_clogged { @cause_fault(outage.brush, :clog, :struck) }
+  }
+}
+
+fn Poll.faults_of(self, brush: Reading) -> List<Text> {
+  @faults.filter(line => line.starts_with("fault {brush.bank} {brush.slot} "))
+}
+
+test "on any vehicle, a repaired brush rejoins the wash, and no other brush is changed" (
+  sketch: Sketch,
+  parking: Parking,
+  outages: [Outage; 8],
+) {
+  var sound = Gantry(), watcher = Panel(sketch.body(), sketch.marked())
+  sound.admit(Frozen.of(sketch.vehicle()))
+  sound.move_vehicle(parking.position())
+  sound.order_wash()
+
+  var broken = copy sound
+  broken.break_ahead(outages)
+
+  var bay = copy broken, repaired = Set<Brush>(), before = broken.seen()
+  while before.state != "done" {
+    for outage in outages {
+      if before.state == "washing" and before.arch >= outage.until and repaired.add(outage.brush) {
+        bay.repair(outage.brush)
+      }
+    }
+
+    (seen, usual, unrepaired) = (bay.next_seen(), sound.next_seen(), broken.next_seen())
+    watcher.watch(before, seen)
+    expect (seen.state, seen.arch) == (usual.state, usual.arch)
+    for index, brush in seen.brushes {
+      if repaired.has(index) {
+        expect seen.faults_of(brush) == []
+        expect brush.extension
+          == min(before.brushes[index].extension + 200, usual.brushes[index].extension)
+      } else {
+        expect brush == unrepaired.brushes[index]
+        expect seen.faults_of(brush) == unrepaired.faults_of(brush)
+      }
+    }
+
+    before = seen
+  }
+
+  expect Face.all.map(face => "{map(bay, face)}ok\n").join("") == watcher.map_replies()
+}
+
+test "on any vehicle, faults that are repaired during the scan leave no trace" (
+  sketch: Sketch,
+  parking: Parking,
+  outages: [Outage; 3],
+  mishaps: [Mishap; 3],
+  delay: u8,
+) {
+  var sound = Gantry()
+  sound.admit(Frozen.of(sketch.vehicle()))
+  sound.move_vehicle(parking.position())
+  sound.order_wash()
+
+  var bay = copy sound
+  bay.break_ahead(outages)
+  bay.order_ahead(mishaps)
+
+  var usual: List<Poll> = [sound.seen()]
+  while state_name(sound) != "done" { usual.push(sound.next_seen()) }
+
+  bay.advance_to(Int(delay) % usual.count(seen => seen.state == "scanning"))
+  for brush in 0..arch.brush_count { bay.repair(brush) }
+
+  expect bay.seen() == usual[bay.ticks]
+  while bay.ticks < sound.ticks {
+    seen = bay.next_seen()
+    expect seen == usual[bay.ticks]
+  }
+
+  expect Face.all.all(face => map(bay, face) == map(sound, face))
 }

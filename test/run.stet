@@ -82,13 +82,16 @@ fn hit_every_hose(port: net.Port) {
   if not poll_until(panel, "stopped").ends_with("{lines}ok\n") { panic("a hose isn't reported") }
 }
 
+fn brush_names() -> List<Text> {
+  [("left", 9), ("right", 9), ("top", 6)].flat_map(((bank, count)) => {
+    List.filled_by(count, slot => "{bank} {slot}")
+  })
+}
+
 // Gives every brush both faults, halfway along the largest vehicle, and then repairs them all.
 fn break_every_brush(port: net.Port) {
   panel = net.connect("127.0.0.1", port)
-  names = [("left", 9), ("right", 9), ("top", 6)].flat_map(((bank, count)) => {
-    List.filled_by(count, slot => "{bank} {slot}")
-  })
-
+  names = brush_names()
   faults = names.flat_map(name => ["fault {name} jam", "fault {name} clog"])
   for fault in faults { _ = ask(panel, "{fault} at 12500") }
 
@@ -100,6 +103,28 @@ fn break_every_brush(port: net.Port) {
 
   for name in names { _ = ask(panel, "repair {name}") }
   if poll_until(panel, "stopped").contains("fault ") { panic("a fault wasn't repaired") }
+}
+
+// Begins to wash the largest vehicle with every fault, and repairs them all as the wash goes on.
+fn repair_on_the_run(port: net.Port) {
+  panel = net.connect("127.0.0.1", port)
+  _ = ask(panel, "leave")
+  _ = ask(panel, largest_vehicle())
+  for name in brush_names() {
+    _ = ask(panel, "fault {name} jam")
+    _ = ask(panel, "fault {name} clog")
+  }
+
+  _ = ask(panel, "wash")
+  _ = poll_until(panel, "washing")
+  for name in brush_names() { _ = ask(panel, "repair {name}") }
+  if poll_until(panel, "done").contains("fault ") { panic("a fault wasn't repaired") }
+
+  // Where the brushes rejoin depends on the clock, but each row is brushed from there to the tail.
+  rows = ask(panel, "map left")
+  if rows.count("#\n") != 45 or rows.contains("#X") or rows.contains("#~") {
+    panic("a freed brush didn't rejoin the wash")
+  }
 }
 
 fn poll_from_many_panels(port: net.Port) {
@@ -122,6 +147,7 @@ fn main() {
   wash_largest_vehicle(port)
   hit_every_hose(port)
   break_every_brush(port)
+  repair_on_the_run(port)
   poll_from_many_panels(port)
 
   // On Windows, :term is a kill.
