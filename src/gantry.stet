@@ -8,7 +8,7 @@ import ./outline { is_outline }
 import ./plan { Plan }
 import ./pressure
 import ./safety {
-  after_move, fault_at, are_clogged_off, are_off, fits_bay, has_retracted, is_reported,
+  after_move, fault_at, are_clogged_off, are_off, fits_bay, follows, has_retracted, is_reported,
   is_retracted, is_clear, is_safe, is_stuck_out, keeps_speed, stays_within,
 }
 import ./surface
@@ -367,6 +367,9 @@ fn Gantry.apply_faults(edit self, take faults: Faults) {
 pub fn Gantry.repair(edit self, brush: Brush) {
   claim never panics
   claim succeeds
+
+  // It clears this brush's faults and changes nothing else, so a scan or a wash goes on as it was.
+  claim identical(self, Gantry { ..old self, faults: @faults })
   claim every other in 0..24 {
     every kind: FaultKind {
       @faults.get(other, kind) == if other == brush { none } else { (old @faults).get(other, kind) }
@@ -433,6 +436,27 @@ fn Gantry.tick(edit self) {
     every kind: FaultKind {
       is_washing = @is_washing() or (@is_stopped() and not (old self).is_stopped())
       @faults.get(brush, kind) == fault_at((old @faults).get(brush, kind), is_washing, @pose)
+    }
+  }
+
+  // A wash goes on by one station, whatever its faults are or were, until the end of its plan.
+  claim if (old @visit) is some(before) and before.stage is :washing(plan) {
+    follows(old @pose, @pose, plan.poses[old @pose.station + 1], old @faults)
+      and @visit is some(visit)
+      and (@is_stopped()
+        or if @pose.station == plan.poses.size - 1 {
+          visit.stage is :done
+        } else {
+          identical(visit.stage, before.stage)
+        })
+  }
+
+  // A brush that's on its path never falls behind, unless it's jammed.
+  claim if (old @visit) is some(before) and before.stage is :washing(plan) {
+    every brush in 0..24 {
+      if plan.value.has_on_path(old @pose, brush) and not (old @faults).is_jammed(brush) {
+        plan.value.has_on_path(@pose, brush)
+      }
     }
   }
 

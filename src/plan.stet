@@ -19,6 +19,10 @@ pub spec fn Plan.is_safe_for(self, vehicle: Vehicle, position: Position) -> Bool
   every pose in @poses { is_safe(pose, vehicle, position) }
 }
 
+pub spec fn Plan.has_on_path(self, pose: Pose, brush: Brush) -> Bool {
+  pose.station < @poses.size and pose.extensions[brush] == @poses[pose.station].extensions[brush]
+}
+
 // These two bound the planner's numbers, to show that ordering a wash can't panic.
 spec fn is_between(path: [Int], low: Int, high: Int) -> Bool {
   every at in 0..path.size { low <= path[at] <= high }

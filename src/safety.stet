@@ -226,6 +226,14 @@ pub spec fn stays_within(pose: Pose, planned: Pose, faults: Faults) -> Bool {
   }
 }
 
+// Every brush that isn't jammed has got to where the plan has it, or else gone out at full speed.
+pub spec fn follows(from: Pose, to: Pose, planned: Pose, faults: Faults) -> Bool {
+  to.station == planned.station and every brush in 0..24 {
+    reach = if faults.is_jammed(brush) { 0 } else { from.extensions[brush] + 200 }
+    to.extensions[brush] == min(planned.extensions[brush], reach)
+  }
+}
+
 pub spec fn are_off(jets: Jets) -> Bool {
   every brush in 0..24 { not jets[brush] }
 }
