@@ -492,3 +492,16 @@ fn Gantry.tick(edit self) {
 
   @apply_faults(@faults)
 }
+
+// Faults make no difference to a scan, so a wash whose faults were all repaired by its end begins
+// just as a sound one does. Nothing calls this: it's here for its claim.
+pub fn scan_ignores_faults(take gantry: Gantry) -> ProofOnly<Bool> {
+  proved require gantry.ticks < Int.max_value()
+  proved require gantry.visit is some(visit) and visit.stage is :scanning_out(_) | :scanning_back(_)
+  claim result
+
+  var sound = Gantry { ..gantry, faults: Faults {} }
+  gantry.tick()
+  sound.tick()
+  proof_only(gantry.pose == sound.pose and identical(gantry.visit, sound.visit))
+}
