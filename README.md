@@ -54,7 +54,7 @@ Requests are lines of text. A reply is any lines of data, and then `ok` or `erro
 | `scan` | Restarts a stopped wash with a new scan, once the brushes are in. The map is kept | `jammed`, `not_stopped`, `busy`, `out_of_bay` |
 | `leave` | Empties the bay, if the machine is at rest | `jammed`, `busy` |
 | `fault BANK SLOT KIND`, with or without `at X` | Jams a brush or clogs its jet, now or when a wash gets to X | |
-| `repair BANK SLOT` | Clears that brush's faults, unless a scan or a wash is under way | `busy` |
+| `repair BANK SLOT` | Clears that brush's faults, struck or waiting, even during a scan or a wash | |
 | `poll` | Reports the state, the brushes, the faults and the count of cells | |
 | `map FACE` | Draws the `left`, `right`, `top`, `front` or `rear` | |
 
@@ -85,10 +85,11 @@ A vehicle that has been moved across the arch's frame isn't reported. A panel ca
 
 **A fault** is a `jam` or a `clog`, and a brush has at most one of each. A poll lists them in the order of the brushes, `jam` first. They belong to the machine, and stay through washes and vehicles until they're repaired.
 - `fault` is accepted in every state, and without `at` it strikes at once. With `at`, it waits until the state is `washing` and the arch is at X or beyond, and strikes as if it had been sent just after that tick. X is at most 1,000,000 either way. A new `fault` replaces one that's waiting, but not one that has struck.
-- A clog turns that jet off, and it washes nothing more. Its brush and the wash go on.
+- A clog turns that jet off, and it washes nothing until it's repaired. Its brush and the wash go on.
 - A jam holds the brush at the extension that it has. If it's in, scans and washes go on without it, and its jet works from there.
 - If a jammed brush is out, a wash stops as it does for a move. The state is `retracting` while any brush that can move is out, and then `jammed`. `wash`, `scan` and `leave` give `error jammed` ahead of any other error. A `move` is still accepted, and can press on that brush or collide with it.
-- After `repair`, a freed brush retracts at full speed, and the wash stays stopped until `scan`.
+- `repair` is accepted in every state. A scan or a wash carries on, and takes as long as a sound one. From the next tick a cleared jet works, and a freed brush goes out at full speed until it's back on its usual path. The arch doesn't go back for the cells that it has passed.
+- If the wash has stopped, a freed brush retracts at full speed, and the wash stays stopped until `scan`.
 
 **A map** is `map FACE COLUMNS ROWS`, and then a character for each 100 mm square. Both sides and the top have the nose in the first column, and both ends have the vehicle's left there. The first row is the highest, or on the top, the rightmost. On the front and the rear, a cell that's up to 1500 behind a fitting stays missed, even where the side jet has a clear line to it.
 
@@ -107,6 +108,8 @@ A vehicle that has been moved across the arch's frame isn't reported. A panel ca
 - A move during a scan or a wash always stops it, and so does a jammed brush that's out. Nothing else does. The arch then stands still and every brush that isn't jammed retracts at full speed. It stays stopped, with its jets off and its maps as they were, until a new scan starts or the vehicle leaves. A moving vehicle can still run into a brush that isn't in yet.
 - A jammed brush never moves, and the arch never moves while one is out. A clogged jet is off.
 - `fault` and `repair` change just the faults that they name. A waiting fault strikes as soon as a wash has the arch at its place or beyond, and not before. Nothing else changes a fault.
+- `repair` changes nothing but those faults, so it never stops a scan or a wash. Faults make no difference to how a scan moves the arch or when it ends, and in a wash the arch goes on by 100 mm in every tick until it's done or stopped.
+- In a wash, a brush that isn't jammed keeps to its planned path. One that has been freed goes out by 200 mm a tick until it meets that path, and never beyond it. No brush's movement depends on another's faults, unless they stop the wash.
 - Whenever a brush that's out is on a fitting, that fitting is on record as `hit`, and whenever one is in its clearance, as `near` or `hit`. A vehicle arrives with no collisions. A move adds just those at the place where it ends, so none if the brushes are in, and never turns `hit` into `near`. Nothing else changes the record until the vehicle leaves.
 - Each square of a face that has some of the body behind its middle has exactly one cell, and no other square has any. Every cell has exactly one mark, and the three counts are the counts of those marks.
 - Cells start as missed. A tick marks one as brushed only if a brush of its own bank is on its middle, where the vehicle then stands. It marks one as jetted only if a jet of that bank isn't clogged, has it in range, and no fitting is in the way. That jet shows as on, unless a fault has struck since. No mark gets worse until a new `wash`.
@@ -122,6 +125,6 @@ A vehicle that has been moved across the arch's frame isn't reported. A panel ca
 
 The claims describe the machine, a description, a map and the collision lines a second time, in src/safety.stet, src/description.stet, src/outline.stet and src/drawing.stet. So a change to one of those rules has to be made there too.
 
-**Only tested:** telling the commands apart, reading a `fault` or a `repair` line, the loop that passes each request and its description on and sends the reply, which error any other refusal gives, the rest of a poll's text, including its state and its `fault` lines, that a collision changes nothing else, the exact pressure readings, that a jet is off unless it has a cell to wash, that a wash comes to its end, timing, and several panels acting at once. In one test a panel describes generated vehicles over the protocol, polls every tick of a wash that's stopped and restarted, and checks the replies against maps and collisions that it works out for itself. In another it follows washes with generated faults, beside the same wash with none, and checks that a fault that waits does just what one sent by hand does.
+**Only tested:** telling the commands apart, reading a `fault` or a `repair` line, the loop that passes each request and its description on and sends the reply, which error any other refusal gives, the rest of a poll's text, including its state and its `fault` lines, that a collision changes nothing else, that a repair leaves the other jets as they'd have been in later ticks, that every poll after a scan in which all faults were repaired is that of a sound wash, the exact pressure readings, that a jet is off unless it has a cell to wash, that a wash comes to its end, timing, and several panels acting at once. In one test a panel describes generated vehicles over the protocol, polls every tick of a wash that's stopped and restarted, and checks the replies against maps and collisions that it works out for itself. In another it follows washes with generated faults, beside the same wash with none, and checks that a fault that waits does just what one sent by hand does. In a third it repairs generated faults on the run, beside a sound wash and one that's never repaired.
 
 None of these rules rests on a check at run time.
