@@ -80,22 +80,6 @@ pub fn Pose.drawn_back(self) -> Pose {
   next
 }
 
-// The planned pose, with each brush only as far out as it can get in one tick. That holds back
-// just a brush that was freed during the wash, and it's safe anywhere short of its path.
-pub fn Pose.toward(self, planned: Pose) -> Pose {
-  claim result.station == planned.station
-  claim every brush in 0..24 {
-    result.extensions[brush] == min(planned.extensions[brush], @extensions[brush] + 200)
-  }
-
-  var next = planned
-  for brush, edit extension in next.extensions {
-    extension = min(extension, @extensions[brush] + brush_speed)
-  }
-
-  next
-}
-
 pub fn Pose.block_of(self, brush: Brush, position: Position) -> Block {
   brush_block(brush, @station, @extensions[brush], position)
 }

@@ -71,16 +71,21 @@ pub fn Faults.clear(edit self, brush: Brush) {
   @clogs[brush] = none
 }
 
-// Returns the pose that the machine gets to when it's sent from one to another.
+// Returns the pose that the machine gets to when it's sent from one to another. A brush that
+// was freed during a wash can be too far behind to get there, and is safe anywhere short of it.
 pub fn Faults.hold(self, from: Pose, take to: Pose) -> Pose {
   claim result.station == (old to).station
   claim every brush in 0..24 {
-    result.extensions[brush]
-      == if @is_jammed(brush) { from.extensions[brush] } else { (old to).extensions[brush] }
+    (was, wanted) = (from.extensions[brush], (old to).extensions[brush])
+    result.extensions[brush] == if @is_jammed(brush) { was } else { min(wanted, was + 200) }
   }
 
-  for brush in 0..brush_count {
-    if @is_jammed(brush) { to.extensions[brush] = from.extensions[brush] }
+  for brush, was in from.extensions {
+    to.extensions[brush] = if @is_jammed(brush) {
+      was
+    } else {
+      min(to.extensions[brush], was + arch.brush_speed)
+    }
   }
 
   to

@@ -484,7 +484,7 @@ fn Gantry.tick(edit self) {
       if @pose.station == 0 { visit.stage = :washing(plan) }
     }
     :washing(plan) => {
-      @pose = @faults.hold(@pose, @pose.toward(plan.poses[@pose.station + 1]))
+      @pose = @faults.hold(@pose, plan.poses[@pose.station + 1])
       @jets = visit.coverage.wash(@pose, visit.position, @faults)
       if @pose.station == plan.value.last_station() { visit.stage = :done }
     }
