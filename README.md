@@ -96,7 +96,8 @@ A vehicle that has been moved across the arch's frame isn't reported. A panel ca
 ## The machine
 
 - The arch is 5000 wide and 5000 high. Its `left` and `right` banks have 9 brushes each, from the floor up. Its `top` bank has 6, from y = -1500 rightward, and trails the others by 200.
-- A brush is 500 long and 200 thick, and its extension is how far it stands out from the frame. Its bristles may be pressed in by 60, which reads as a pressure of 3000 Pa. Its jet reaches 1500 beyond it.
+- A brush is 500 long and 200 thick, and its extension is how far it stands out from the frame. Its bristles may be pressed in by 60, which reads as a pressure of 3000 Pa. Its jet reaches 1500 beyond it, and covers the half of its thickness that trails during a wash.
+- Each bank washes the face that it looks at. The side banks' jets also wash the front and the rear, each its own half.
 - A tick is half a second. In one tick a brush moves at most 200, and the arch moves 100 as it washes or 500 as it scans. A wash runs from x = -3500 to 3000 past the tail.
 
 ## What's proved, and what's tested
@@ -107,14 +108,17 @@ A vehicle that has been moved across the arch's frame isn't reported. A panel ca
 - No brush moves more than 200 mm in a tick, and nothing but a tick moves one. Catching up with the clock is the same as running every tick.
 - A move during a scan or a wash always stops it, and so does a jammed brush that's out. Nothing else does. The arch then stands still and every brush that isn't jammed retracts at full speed. It stays stopped, with its jets off and its maps as they were, until a new scan starts or the vehicle leaves. A moving vehicle can still run into a brush that isn't in yet.
 - A jammed brush never moves, and the arch never moves while one is out. A clogged jet is off.
-- `fault` and `repair` change just the faults that they name. A waiting fault strikes as soon as a wash has the arch at its place or beyond, and not before. Nothing else changes a fault.
-- `repair` changes nothing but those faults, so it never stops a scan or a wash. Faults make no difference to how a scan moves the arch or when it ends, and in a wash the arch goes on by 100 mm in every tick until it's done or stopped.
-- In a wash, a brush that isn't jammed keeps to its planned path. One that has been freed goes out by 200 mm a tick until it meets that path, and never beyond it. No brush's movement depends on another's faults, unless they stop the wash.
+- `fault` and `repair` change just the faults that they name. A waiting fault strikes as soon as a wash has the arch at its place or beyond, and not before, but the tick that makes a wash `done` strikes none. Nothing else changes a fault.
+- `repair` changes nothing but those faults, so it never stops a scan or a wash. Once a scan has begun, faults make no difference to how it moves the arch or when it ends. In a wash, the arch goes on by 100 mm in every tick until it's done or stopped.
+- In a wash, a brush that isn't jammed keeps to its planned path. One that has been freed goes out by 200 mm a tick until it meets that path, and never beyond it. Another brush's faults never take it off that path, unless they stop the wash.
 - Whenever a brush that's out is on a fitting, that fitting is on record as `hit`, and whenever one is in its clearance, as `near` or `hit`. A vehicle arrives with no collisions. A move adds just those at the place where it ends, so none if the brushes are in, and never turns `hit` into `near`. Nothing else changes the record until the vehicle leaves.
-- Each square of a face that has some of the body behind its middle has exactly one cell, and no other square has any. Every cell has exactly one mark, and the three counts are the counts of those marks.
-- Cells start as missed. A tick marks one as brushed only if a brush of its own bank is on its middle, where the vehicle then stands. It marks one as jetted only if a jet of that bank isn't clogged, has it in range, and no fitting is in the way. That jet shows as on, unless a fault has struck since. No mark gets worse until a new `wash`.
-- What a brush is on as it washes is marked brushed, and what a jet that isn't clogged reaches is never left missed, unless it's on the front or the rear with a fitting straight in front of it. That the brushes go out as far as they safely can is only tested.
+- A square of a face has one cell if some of the body is behind its middle, and otherwise none. Every cell has exactly one mark, and the three counts are the counts of those marks.
+- Cells start as missed, and no mark gets worse until a new `wash`.
+- A cell becomes brushed just when a brush of its own bank is on its middle during a wash. So a side brush gets no credit for touching the roof's edge, the front or the rear.
+- Failing that, a missed cell becomes jetted just when a jet of its own bank has it in range during a wash, isn't clogged, and has no fitting in the way. On the front and the rear, a fitting straight in front of the cell counts as in the way too. The jet shows as on in that tick, unless a fault or a move follows.
 - `vehicle`, `wash`, `move`, `scan`, `leave`, `fault` and `repair` are accepted in just the states that allow them. `wash`, `scan` and `leave` are refused as `jammed` just when a jammed brush is out.
+
+The planned paths are proved safe, but aren't proved to wash anything. It's only tested that a wash passes over the whole vehicle, that the brushes go out as far as they safely can, and that the same paths are planned with faults as without.
 
 **Proved of what's read and written:**
 - If a description is accepted, the vehicle has every fitting and section that its lines give, with their numbers, and nothing else. No line is dropped as a description is read, and the gantry is given the vehicle that was parsed. Which descriptions are accepted is only tested.
@@ -125,6 +129,15 @@ A vehicle that has been moved across the arch's frame isn't reported. A panel ca
 
 The claims describe the machine, a description, a map and the collision lines a second time, in src/safety.stet, src/description.stet, src/outline.stet and src/drawing.stet. So a change to one of those rules has to be made there too.
 
-**Only tested:** telling the commands apart, reading a `fault` or a `repair` line, the loop that passes each request and its description on and sends the reply, which error any other refusal gives, the rest of a poll's text, including its state and its `fault` lines, that a collision changes nothing else, that a repair leaves the other jets as they'd have been in later ticks, that every poll after a scan in which all faults were repaired is that of a sound wash, the exact pressure readings, that a jet is off unless it has a cell to wash, that a wash comes to its end, timing, and several panels acting at once. In one test a panel describes generated vehicles over the protocol, polls every tick of a wash that's stopped and restarted, and checks the replies against maps and collisions that it works out for itself. In another it follows washes with generated faults, beside the same wash with none, and checks that a fault that waits does just what one sent by hand does. In a third it repairs generated faults on the run, beside a sound wash and one that's never repaired.
+**Also only tested:**
+- Telling the commands apart, reading a `fault` or a `repair` line, and passing each request to the gantry and its reply back.
+- Which error a refusal gives, apart from `jammed`.
+- The rest of a poll's text, including its state and its `fault` lines.
+- The exact pressure readings, and that a jet is off unless it has a cell to wash.
+- That a collision changes nothing else.
+- That a repair leaves the other jets as they'd have been in later ticks, and that a wash whose faults were all repaired in its scan gives the same polls as a sound one.
+- That a wash comes to its end, its timing, and several panels acting at once.
 
-None of these rules rests on a check at run time.
+In one test a panel describes generated vehicles over the protocol, polls every tick of a wash that's stopped and restarted, and checks the replies against maps and collisions that it works out for itself. In another it follows washes with generated faults, beside the same wash with none, and checks that a fault that waits does just what one sent by hand does. In a third it repairs generated faults on the run, beside a sound wash and one that's never repaired.
+
+None of the proved rules rests on a check at run time.
