@@ -752,3 +752,51 @@ test "a freed brush that jams on its way out stops the wash, unless it's still i
     expect poll.arch == 2200 and poll.brushes[2].extension == 400
   })
 }
+
+// Sends text, and is true if no reply comes and the connection stays open for that long.
+fn stays_quiet(connection: Str, text: Str, time: Duration) -> Bool {
+  reply = write_bytes(connection, text, time)
+  reply.bytes().is_empty() and not reply.is_closed()
+}
+
+// Checks that the connection is told and closed within a second of `due`, in milliseconds.
+fn expect_timeout(connection: Str, due: Int) {
+  expect stays_quiet(connection, "", Duration.from_ms(due - 1000 - checkpoint().at))
+  reply = write_bytes(connection, "", 2s)
+  expect reply.bytes() == "error timeout\n" and reply.is_closed()
+}
+
+test "a panel may wait silently for ten minutes, and is then told why it's cut off" with scenarios {
+  with_server(() => {
+    _ = wash_van_after("")
+    expect stays_quiet("a", "", 590s)
+    poll = poll_after("")
+    expect poll.state == "done" and poll.cells == counts(2256, 917, 7)
+
+    expect_timeout("a", checkpoint().at + 600_000)
+    expect send("b", "poll\n").starts_with("state done\nvehicle van-7 0 0\n")
+  })
+}
+
+test "a description has a minute to arrive, even if its lines keep coming" with scenarios {
+  more_sections = each(0, 2)
+  with_server(() => {
+    due = checkpoint().at + 60_000
+    expect stays_quiet("a", "vehicle van-7\nsection 1000 300:0 1100:1800\n", 20s)
+    for _ in 0..more_sections { expect stays_quiet("a", "section 1000 2000:1900\n", 19s) }
+
+    expect_timeout("a", due)
+    expect send("b", "poll\n").starts_with("state empty\n")
+  })
+}
+
+test "a shutdown isn't called a timeout" with scenarios {
+  unfinished = each("", "pol", "vehicle van-7\n")
+  with_server(() => {
+    expect send("a", "leave\n{unfinished}") == "error no_vehicle\n"
+    wait(30s)
+    send_sigterm()
+    reply = write_bytes("a", "", 1s)
+    expect reply.bytes().is_empty() and reply.is_closed()
+  })
+}
