@@ -800,3 +800,79 @@ test "a shutdown isn't called a timeout" with scenarios {
     expect reply.bytes().is_empty() and reply.is_closed()
   })
 }
+
+// What a panel may send, and what an empty bay answers.
+table Message | sent: Str           | reply: Str {
+  leave       | "leave\n"           | "error no_vehicle\n"
+  repair      | " repair top 0\r\n" | "ok\n"
+  vehicle     | "vehicle a\nend\n"  | "error bad_vehicle line 2: the vehicle has no body\n"
+}
+
+// These count steps of 7 seconds, so that nothing arrives just as a limit runs out.
+type ShortPause = Int where 1 <= it <= 9
+type LongPause = Int where 80 <= it <= 87
+
+type MessageCount = Int where 0 <= it <= 2
+type ByteCount = Int where 1 <= it <= 12
+
+// After a pause, a packet finishes some messages, and may have a part of the next.
+data Packet { pause: ShortPause, silence: LongPause?, finishes: MessageCount, part: ByteCount? }
+
+test "however requests are split and paced, a panel is cut off just when it's late, and is told" (
+  messages: [Message; 17],
+  packets: [Packet; 8],
+) with scenarios {
+  speed = each("1", "1000")
+  scenarios.run(main, settings: ["--listen", "127.0.0.1:8090", "--speed", speed], () => {
+    var clock = checkpoint().at, due = clock + 600_000, next = 0, begun = 0
+    for packet in packets {
+      clock += 7000 * if begun == 0 { packet.silence else packet.pause } else { packet.pause }
+      if clock > due { break }
+      expect stays_quiet("a", "", Duration.from_ms(clock - checkpoint().at))
+
+      var text = "", replies = ""
+      for _ in 0..packet.finishes {
+        text.add(messages[next].sent[begun..])
+        replies.add(messages[next].reply)
+        (next, begun, due) = (next + 1, 0, clock + 600_000)
+      }
+
+      if packet.part is some(size) {
+        if begun == 0 { due = clock + 60_000 }
+        end = min(begun + size, messages[next].sent.size - 1)
+        text.add(messages[next].sent[begun..end])
+        begun = end
+      }
+
+      expect send("a", text) == replies
+    }
+
+    expect_timeout("a", due)
+  })
+}
+
+// The real main works out how many panels fit, and that's too many to fill here.
+fn serve_two_panels() -> u8 {
+  pace = Pace { start: Clock.monotonic(), speed: 1 }
+  with Bay = shared_state.new(Gantry()) {
+    _ = listener.serve(
+      "127.0.0.1",
+      8090,
+      listener.Options { ..talk.options, max_connections: 2 },
+      _ => {},
+      connection => talk.handle_connection(edit connection, pace),
+      talk.send_goodbye,
+    )
+  }
+
+  0
+}
+
+test "a full server turns a newcomer away, and takes no quiet panel's place" with scenarios {
+  scenarios.run(serve_two_panels, () => {
+    expect send("a", "leave\n") == "error no_vehicle\n"
+    expect stays_quiet("b", "", 30s)
+    expect send("c", "leave\n") == "error server_full\n"
+    for name in ["a", "b"] { expect send(name, "leave\n") == "error no_vehicle\n" }
+  })
+}
