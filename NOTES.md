@@ -17,6 +17,7 @@ None.
 11. A fault, struck or waiting, stays through washes and vehicles until it's repaired. With no fault, no reply shows that faults exist.
 12. A `repair` never stops or delays a scan or a wash, and changes no other brush's path, jet or faults.
 13. A wash whose faults were all repaired during its scan is just like a sound one.
+14. A panel that waits silently for its wash is still connected when it's done, and one that's cut off for taking too long is told so.
 
 ## Other rules
 - A body is the same on both sides.
@@ -39,4 +40,5 @@ None.
 - A brush that's freed during a wash goes out at full speed from the next tick, but never beyond its usual path. It does so even if it has nothing left to wash. Until it's back on that path, it and its jet wash what they reach from where it is.
 - Any panel may give any order.
 - Nothing is saved, so a restart empties the bay and clears every fault.
-- A connection is closed if it's silent for a minute, or takes a minute to send one request. The wash goes on.
+- A new connection has ten minutes for its first request to begin. A full server gives a newcomer `server_full`, and never closes a quiet connection to make room.
+- A panel that leaves so many replies unread that the server can't write for a minute is reset. No `error timeout` could reach it.

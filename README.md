@@ -58,7 +58,11 @@ Requests are lines of text. A reply is any lines of data, and then `ok` or `erro
 | `poll` | Reports the state, the brushes, the faults and the count of cells | |
 | `map FACE` | Draws the `left`, `right`, `top`, `front` or `rear` | |
 
-In an empty bay, all but `vehicle`, `fault`, `repair` and `poll` give `no_vehicle`. After `bad_command`, `too_long` or `server_full`, the connection closes.
+In an empty bay, all but `vehicle`, `fault`, `repair` and `poll` give `no_vehicle`. After `bad_command`, `too_long`, `timeout` or `server_full`, the connection closes.
+
+**Time limits** are in real minutes, at any `--speed`. A connection that runs over one gets `error timeout` and is closed, and any wash goes on. A server that shuts down doesn't send that.
+- A connection may be silent between requests for ten minutes, which outlasts any wash.
+- One request, even a whole description, has a minute to arrive, from its first byte. One that takes longer does nothing.
 
 **A description** has two kinds of line:
 - `section LENGTH HEIGHT:WIDTH …` adds a row of the grid behind the last one. Each pair gives the body's width up to that height, so `300:0 1100:1800` is open below 300, and 1800 wide from there to 1100. A body is the same on both sides, except that an odd millimeter of width goes on the right. So mark anything that sticks out on one side as a fitting.
@@ -136,6 +140,7 @@ The claims describe the machine, a description, a map and the collision lines a 
 - The exact pressure readings, and that a jet is off unless it has a cell to wash.
 - That a collision changes nothing else.
 - That a repair leaves the other jets as they'd have been in later ticks, and that a wash whose faults were all repaired in its scan gives the same polls as a sound one.
+- The time limits on a connection, and its `error timeout`.
 - That a wash comes to its end, its timing, and several panels acting at once.
 
 In one test a panel describes generated vehicles over the protocol, polls every tick of a wash that's stopped and restarted, and checks the replies against maps and collisions that it works out for itself. In another it follows washes with generated faults, beside the same wash with none, and checks that a fault that waits does just what one sent by hand does. In a third it repairs generated faults on the run, beside a sound wash and one that's never repaired.

@@ -20,7 +20,9 @@ pub shared port Bay = SharedState<Gantry>
 pub const options: listener.Options = listener.Options {
   shutdown_timeout: 4s,
   files_per_connection: 0,
+  idle_timeout: 10m,  // This outlasts any wash.
   request_read_timeout: 60s,
+  evict_when_full: :never,  // A quiet panel keeps its place, so `:idle` always means a timeout.
   // A description is held until it ends, and a byte that isn't UTF-8 is kept as three.
   memory_per_connection: 3 * max_line_size * vehicle.max_description_lines,
   limits: tasks.Limits { cpu: :per_slice(10s), memory: 32 << 20 },
@@ -161,6 +163,7 @@ pub fn send_goodbye(socket: net.Conn, reason: listener.EndReason) {
   match reason {
     :full => _ = Net.write(socket, "error server_full\n")
     :too_long => _ = Net.write(socket, "error too_long\n")
-    :draining | :idle | :stopped(_) | :closed | :aborted => {}
+    :idle => _ = Net.write(socket, "error timeout\n")
+    :draining | :stopped(_) | :closed | :aborted => {}
   }
 }
