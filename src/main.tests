@@ -29,7 +29,7 @@ test "a line that isn't a command closes the connection" with scenarios {
   with_server(() => {
     reply = write_bytes(
       "panel",
-      "{each("wax", "", "poll now", "map under", "move 1", "move 0 1000001")}\npoll\n",
+      "{each("wax", "poll now", "map under", "move 1", "move 0 1000001")}\npoll\n",
       1s,
     )
     expect reply.bytes() == "error bad_command\n"
@@ -874,5 +874,64 @@ test "a full server turns a newcomer away, and takes no quiet panel's place" wit
     expect stays_quiet("b", "", 30s)
     expect send("c", "leave\n") == "error server_full\n"
     for name in ["a", "b"] { expect send(name, "leave\n") == "error no_vehicle\n" }
+  })
+}
+
+test "a blank line between requests gets no reply" with scenarios {
+  with_server(() => {
+    poll = send("b", "poll\n")
+    expect send("a", "poll\n\n  \t\r\nleave\n") == "{poll}error no_vehicle\n"
+    expect send("a", "wax\n") == "error bad_command\n"
+  })
+}
+
+test "the ten minutes start again from a blank line" with scenarios {
+  with_server(() => {
+    for _ in 0..2 { expect stays_quiet("a", "\n", 9m) }
+    expect current_state() == "empty"
+  })
+}
+
+test "a blank line in a description is passed over, but has a line number" with scenarios {
+  spaced = describe_readme_van
+    .replace("van-7\n", "van-7\n\n")
+    .replace("fitting mirror", "\nfitting mirror")
+    .replace("end", "\nend\n")
+  with_server(() => {
+    expect send("a", spaced.replace("mirror", "hoze"))
+      == "error bad_vehicle line 6: a fitting is a mirror, a beacon or a hose\n"
+    expect send("a", "vehicle a\n\n\nend\n")
+      == "error bad_vehicle line 4: the vehicle has no body\n"
+
+    expect send("a", "{spaced}wash\n") == "ok\nok\n"
+    wait(81s)
+    poll = poll_after("")
+    expect poll.state == "done" and poll.cells == counts(2256, 917, 7)
+  })
+}
+
+test "blank lines count toward a description's 350" with scenarios {
+  (blanks, expected) = each((346, "ok\n"), (347, "error too_long\n"))
+  with_server(() => {
+    expect send("a", describe_readme_van.replace("end", "{"\n".repeat(blanks)}end\n")) == expected
+  })
+}
+
+test "a blank line may have 1024 bytes, like any other" with scenarios {
+  (before, after) = each(("", "repair top 0\n"), ("vehicle a\n", "section 1 1:1\nend\n"))
+  (size, expected) = each((1024, "ok\n"), (1025, "error too_long\n"))
+  with_server(() => {
+    expect send("a", "{before}{" ".repeat(size)}\r\n{after}") == expected
+  })
+}
+
+test "a line with any other white space isn't blank" with scenarios {
+  line = each("\r\r", " \r ", "\u{b}", "\u{c}", "\u{a0}", "\u{feff}", "\u{0}")
+  with_server(() => {
+    expect send("a", "vehicle a\nsection 1 1:1\n{line}\nend\n")
+      == "error bad_vehicle line 3: expected section, fitting or end\n"
+
+    reply = write_bytes("a", "{line}\npoll\n", 1s)
+    expect reply.bytes() == "error bad_command\n" and reply.is_closed()
   })
 }

@@ -25,7 +25,6 @@ test "a fitting is kept wherever it stands, even if it's clear of the body or re
 
 test "a bad line is refused by its number" {
   cases: List<(Text, Problem)> = [
-    ("", :line),
     ("section 100", :line),
     ("fitting mirror 0..1 0..1", :line),
     ("section 0 100:100", :length),
