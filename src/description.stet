@@ -19,6 +19,10 @@ spec fn spells_kind(word: [u8], kind: FittingKind) -> Bool {
   }
 }
 
+pub spec fn is_blank_line(line: [u8]) -> Bool {
+  every byte in line { byte == ' ' or byte == '\t' }
+}
+
 pub spec fn is_fitting_line(line: [u8]) -> Bool {
   line.word_list().size > 0 and line.word_list()[0] == "fitting"
 }

@@ -802,10 +802,13 @@ test "a shutdown isn't called a timeout" with scenarios {
 }
 
 // What a panel may send, and what an empty bay answers.
-table Message | sent: Str           | reply: Str {
-  leave       | "leave\n"           | "error no_vehicle\n"
-  repair      | " repair top 0\r\n" | "ok\n"
-  vehicle     | "vehicle a\nend\n"  | "error bad_vehicle line 2: the vehicle has no body\n"
+table Message | sent: Str             | reply: Str {
+  leave       | "leave\n"             | "error no_vehicle\n"
+  repair      | " repair top 0\r\n"   | "ok\n"
+  vehicle     | "vehicle a\nend\n"    | "error bad_vehicle line 2: the vehicle has no body\n"
+  spaced      | "vehicle a\n \nend\n" | "error bad_vehicle line 3: the vehicle has no body\n"
+  empty       | "\n"                  | ""
+  blank       | " \t\r\n"             | ""
 }
 
 // These count steps of 7 seconds, so that nothing arrives just as a limit runs out.
@@ -838,8 +841,8 @@ test "however requests are split and paced, a panel is cut off just when it's la
       }
 
       if packet.part is some(size) {
-        if begun == 0 { due = clock + 60_000 }
         end = min(begun + size, messages[next].sent.size - 1)
+        if begun == 0 and end > 0 { due = clock + 60_000 }
         text.add(messages[next].sent[begun..end])
         begun = end
       }

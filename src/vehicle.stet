@@ -85,6 +85,7 @@ fn is_name(name: Str) -> Bool {
 }
 
 fn Vehicle.add_line(edit self, line: Str) {
+  claim if description.is_blank_line(line) { succeeds and identical(self, old self) }
   claim if succeeds and is_fitting_line(line) {
     @fittings.last() is some(added)
       and @fittings == old @fittings + [added]

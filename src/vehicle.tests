@@ -1,3 +1,5 @@
+import ./fleet { Sketch }
+
 test "sections follow each other, and a band of no width is a gap" {
   van = parse("van-7", [
     "section 1000 300:0 1100:1800",
@@ -90,4 +92,26 @@ test "any words or numbers are refused, or make a vehicle that fits" (word: Text
 
   expect parsed.length <= 25_000
     and parsed.body.all(it => it.y.size() <= 3000 and it.z.high <= 4500)
+}
+
+// A blank line, and where it goes. Each of its characters is a tab or a space.
+data Blank { place: u8, tabs: [Bool?; 3] }
+
+test "blank lines change no vehicle, and only the line number of a refusal" (
+  sketch: Sketch,
+  blanks: [Blank; 6],
+  bad_place: u8,
+) {
+  plain: List<Text> = sketch.description().lines().map(line => "{line}")
+  var spaced = copy plain
+  for blank in blanks {
+    line = blank.tabs.filter_map(is_tab => some(if try is_tab { "\t" } else { " " })).join("")
+    spaced.insert(Int(blank.place) % (spaced.size + 1), line)
+  }
+
+  expect parse("odd", spaced) == parse("odd", plain)
+
+  at = Int(bad_place) % (spaced.size + 1)
+  spaced.insert(at, "wax")
+  expect parse("odd", spaced) fails BadDescription { line_number: at + 2, problem: :line }
 }
