@@ -1,7 +1,7 @@
 # Notes
 
 ## Open questions about the spec
-None.
+- How long may a blank line take to arrive? Until its LF comes, it can't be told from a request that begins with a space, which has a minute from its first byte. So it has that minute too: a lone space, with nothing after it, gets `error timeout` a minute later.
 
 ## Rules that must always hold
 1. No brush enters the clearance around a marked fitting.
@@ -18,6 +18,7 @@ None.
 12. A `repair` never stops or delays a scan or a wash, and changes no other brush's path, jet or faults.
 13. A wash whose faults were all repaired during its scan is just like a sound one.
 14. A panel that waits silently for its wash is still connected when it's done, and one that's cut off for taking too long is told so.
+15. Blank lines never change which vehicle a description gives, and never put the replies out of step with the requests.
 
 ## Other rules
 - A body is the same on both sides.

@@ -60,8 +60,10 @@ Requests are lines of text. A reply is any lines of data, and then `ok` or `erro
 
 In an empty bay, all but `vehicle`, `fault`, `repair` and `poll` give `no_vehicle`. After `bad_command`, `too_long`, `timeout` or `server_full`, the connection closes.
 
+**A blank line** has nothing but spaces and tabs, whether it ends in LF or CRLF. Between requests it gets no reply, and isn't the start of one. In a description it's passed over, but counts in the line number of a `bad_vehicle`, and toward the 350 lines that may come between `vehicle` and `end`. More than that is `too_long`, and so is any line of over 1024 bytes.
+
 **Time limits** are in real minutes, at any `--speed`. A connection that runs over one gets `error timeout` and is closed, and any wash goes on. A server that shuts down doesn't send that.
-- A connection may be silent between requests for ten minutes, which outlasts any wash.
+- A connection may be silent between requests for ten minutes, which outlasts any wash. They start again from a blank line.
 - One request, even a whole description, has a minute to arrive, from its first byte. One that takes longer does nothing.
 
 **A description** has two kinds of line:
@@ -125,7 +127,7 @@ A vehicle that has been moved across the arch's frame isn't reported. A panel ca
 The planned paths are proved safe, but aren't proved to wash anything. It's only tested that a wash passes over the whole vehicle, that the brushes go out as far as they safely can, and that the same paths are planned with faults as without.
 
 **Proved of what's read and written:**
-- If a description is accepted, the vehicle has every fitting and section that its lines give, with their numbers, and nothing else. No line is dropped as a description is read, and the gantry is given the vehicle that was parsed. Which descriptions are accepted is only tested.
+- If a description is accepted, the vehicle has every fitting and section that its lines give, with their numbers, and nothing else. No line is dropped as a description is read, and the gantry is given the vehicle that was parsed. A blank line is never the one that's refused, and adds nothing to the vehicle. Otherwise, which descriptions are accepted is only tested.
 - A `move` that succeeds gives the gantry the two numbers on its line, and no command but `scan` asks it to restart a stopped wash.
 - A poll ends with its count of missed cells, and then one line for each fitting that has a collision on record, in order, with its number, its kind and `hit` or `near`.
 - A map's text has each cell's mark in that cell's square, and a dot in every other, facing the way that's described above.
@@ -134,7 +136,7 @@ The planned paths are proved safe, but aren't proved to wash anything. It's only
 The claims describe the machine, a description, a map and the collision lines a second time, in src/safety.stet, src/description.stet, src/outline.stet and src/drawing.stet. So a change to one of those rules has to be made there too.
 
 **Also only tested:**
-- Telling the commands apart, reading a `fault` or a `repair` line, and passing each request to the gantry and its reply back.
+- Telling the commands apart, passing over a blank line between them, reading a `fault` or a `repair` line, and passing each request to the gantry and its reply back.
 - Which error a refusal gives, apart from `jammed`.
 - The rest of a poll's text, including its state and its `fault` lines.
 - The exact pressure readings, and that a jet is off unless it has a cell to wash.

@@ -83,6 +83,7 @@ pub fn handle_connection(edit connection: listener.Connection, pace: Pace) {
   loop {
     connection.mark_idle()  // A shutdown doesn't wait for a connection that is between requests.
     line = connection.read_line(max_line_size).utf8_lossy()
+    if vehicle.is_blank(line) { continue }  // `mark_idle` starts both time limits again.
 
     // A bad line closes the connection, since the client may be speaking some other protocol.
     command = parse_command(line) else return connection.send("error bad_command\n")
@@ -92,7 +93,8 @@ pub fn handle_connection(edit connection: listener.Connection, pace: Pace) {
   }
 }
 
-// Reads the lines that follow a `vehicle` line, up to `end`.
+// Reads the lines that follow a `vehicle` line, up to `end`. Blank ones are kept, since they count
+// in the line numbers and toward the limit.
 fn read_description(edit connection: listener.Connection) -> List<Text> {
   // No line is dropped on its way to the parser.
   claim if succeeds {

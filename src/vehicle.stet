@@ -79,6 +79,9 @@ pub fn parse(name: Str, lines: [Text]) -> Vehicle {
   vehicle
 }
 
+// `Str.is_blank` would pass over other white space too, such as a form feed or a no-break space.
+pub fn is_blank(line: Str) -> Bool { line.bytes.all(c => c is ' ' | '\t') }
+
 fn is_name(name: Str) -> Bool {
   1 <= name.size <= max_name_size
     and name.bytes.all(c => c.is_letter() or c.is_digit() or c is '-' | '_')
@@ -97,6 +100,8 @@ fn Vehicle.add_line(edit self, line: Str) {
     as_slabs(@body) == as_slabs(old @body) + description.slabs_of_line(line, old @length)
       and @length == old @length + description.length_of(line)
   }
+
+  if is_blank(line) { return }
 
   words = line.words().list()
   match words {
