@@ -203,9 +203,10 @@ test "a jammed brush that is out is the first reason to refuse, wherever the veh
   expect gantry.release() fails :jammed
 }
 
-// The van's wash begins at -3500, and the last place at which its state is `washing` is 7900.
-test "a fault waits for the state `washing`, from its first tick to its last" {
-  (x, ticks) = each((-1_000_000, 47), (-3500, 47), (-3499, 48), (7900, 161))
+// The van's wash begins at -3500, and is done at 8000.
+test "a fault waits for a wash, from its first tick to its last" {
+  (x, ticks) =
+    each((-1_000_000, 47), (-3500, 47), (-3499, 48), (7900, 161), (7901, 162), (8000, 162))
   var gantry = gantry_with(fleet.parse(fleet.van))
   gantry.cause_fault(4, :jam, :waiting(x))
   gantry.order_wash()
@@ -218,11 +219,11 @@ test "a fault waits for the state `washing`, from its first tick to its last" {
 
 test "a fault that a wash doesn't reach waits for a longer vehicle" {
   var gantry = gantry_with(fleet.parse(fleet.van))
-  gantry.cause_fault(2, :clog, :waiting(7901))
+  gantry.cause_fault(2, :clog, :waiting(8001))
   gantry.order_wash()
   gantry.run_to_rest()
   gantry.release()
-  expect gantry.faults.get(2, :clog) == :waiting(7901)
+  expect gantry.faults.get(2, :clog) == :waiting(8001)
 
   gantry.admit(Frozen.of(fleet.parse("section 5001 2000:2000")))
   gantry.order_wash()

@@ -938,3 +938,39 @@ test "a line with any other white space isn't blank" with scenarios {
     expect reply.bytes() == "error bad_command\n" and reply.is_closed()
   })
 }
+
+// Swaps the van for a bus, and returns a poll from each tick of its wash, up to this state.
+fn wash_bus_until(state: Str) -> List<Poll> {
+  var clock = checkpoint().at
+  expect send("a", "leave\nvehicle bus\nsection 12000 300:0 3100:2500\nend\nwash\n")
+    == "ok\nok\nok\n"
+  polls_until(edit clock, state)
+}
+
+test "the tick that ends a wash strikes a fault, and doesn't leave it for the next vehicle"
+    with scenarios {
+  x = each(7901, 8000)
+  with_server(() => {
+    poll = poll_at_end(wash_van_after("fault left 2 jam at {x}\n"))
+    expect poll.faults == ["fault left 2 jam"] and poll.cells == counts(2256, 917, 7)
+
+    expect wash_bus_until("done").all(seen => seen.brushes[2].extension == 0)
+    last = poll_after("")
+    expect last.arch == 15_000 and last.cells == counts(9240, 1956, 100)
+  })
+}
+
+test "a fault beyond a wash's last place goes on waiting, and so does one sent when it's done"
+    with scenarios {
+  with_server(() => {
+    _ = poll_at_end(wash_van_after("fault left 2 jam at 8001\n"))
+    waiting: List<Text> = ["fault left 2 jam at 8001", "fault top 0 clog at 8000"]
+    expect poll_after("fault top 0 clog at 8000\n").faults == waiting
+    wait(10s)
+    expect poll_after("").faults == waiting
+
+    _ = wash_bus_until("jammed")
+    poll = poll_after("")
+    expect poll.arch == 8100 and poll.faults == ["fault left 2 jam", "fault top 0 clog"]
+  })
+}
