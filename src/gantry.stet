@@ -9,7 +9,7 @@ import ./plan { Plan }
 import ./pressure
 import ./safety {
   after_move, fault_at, are_clogged_off, are_off, fits_bay, follows, has_retracted, is_reported,
-  is_retracted, is_clear, is_safe, is_stuck_out, keeps_speed, stays_within,
+  is_retracted, is_clear, is_safe, is_stuck_out, keeps_speed, stays_within, waits_only_ahead,
 }
 import ./surface
 import ./vehicle { Vehicle }
@@ -133,6 +133,14 @@ pub type Gantry {
   }
 
   claim every method except [repair] { @faults.keeps_struck(old @faults) }
+
+  // Wherever a wash takes the arch, and however that wash ends, it leaves no fault behind it
+  // waiting.
+  claim every method {
+    if (old self).is_washing() and @pose.station != old @pose.station {
+      waits_only_ahead(@faults, @pose)
+    }
+  }
 
   // A clogged jet is off.
   claim are_clogged_off(@jets, @faults)
@@ -431,10 +439,10 @@ fn Gantry.tick(edit self) {
       }
   }
 
-  // A tick strikes just the faults that are due, if it leaves a wash going or they stop that wash.
+  // A tick strikes just the faults that are due, if it's any tick of a wash, even the last.
   claim every brush in 0..24 {
     every kind: FaultKind {
-      is_washing = @is_washing() or (@is_stopped() and not (old self).is_stopped())
+      is_washing = (old self).is_washing() or @is_washing()
       @faults.get(brush, kind) == fault_at((old @faults).get(brush, kind), is_washing, @pose)
     }
   }

@@ -1,4 +1,5 @@
 import ./arch { Position }
+import ./fault { Fault }
 import ./fleet { Parking, Sketch }
 import ./panel { Panel, Poll, Reading }
 
@@ -120,7 +121,7 @@ fn Gantry.order_ahead(edit self, mishaps: [Mishap]) {
 fn Gantry.strike_by_hand(edit self, mishaps: [Mishap], seen: Poll) {
   for mishap in mishaps {
     for kind in FaultKind.all {
-      if seen.state == "washing" and mishap.place_of(kind) is some(x) and seen.arch >= x {
+      if seen.state is "washing" | "done" and mishap.place_of(kind) is some(x) and seen.arch >= x {
         @cause_fault(mishap.brush, kind, :struck)
       }
     }
@@ -194,6 +195,33 @@ test "on any vehicle, faults strike as if by hand, and a panel works out the sam
   for bay in [by_hand, unwatched] {
     expect Face.all.map(face => "{map(bay, face)}ok\n").join("") == watcher.map_replies()
   }
+}
+
+// How far a fault's place is beyond the end of a wash. The last tick covers those up to 0.
+type Overshoot = Int where -99 <= it <= 99
+
+test "on any vehicle, a wash's last tick strikes the faults that are due, and does nothing more" (
+  sketch: Sketch,
+  parking: Parking,
+  drawn: [(Brush, FaultKind, Overshoot); 5],
+) {
+  var by_hand = Gantry()
+  by_hand.admit(Frozen.of(sketch.vehicle()))
+  by_hand.move_vehicle(parking.position())
+  by_hand.order_wash()
+
+  var bay = copy by_hand
+  by_hand.advance_to(1_000_000)
+  last_place = by_hand.seen().arch
+  for (brush, kind), overshoot in Map.of(drawn, it => ((it.0, it.1), it.2)) {
+    waiting = Fault.waiting(last_place + overshoot)
+    bay.cause_fault(brush, kind, waiting)
+    by_hand.cause_fault(brush, kind, if overshoot <= 0 { :struck } else { waiting })
+  }
+
+  bay.advance_to(1_000_000)
+  expect state_name(bay) == "done" and poll(bay) == poll(by_hand)
+  expect Face.all.all(face => map(bay, face) == map(by_hand, face))
 }
 
 // A brush that is broken before the wash is ordered, and repaired when the arch gets to a place.

@@ -2,7 +2,7 @@
 // and with README.md's own numbers, so that a slip in the planner's geometry can't hide here too.
 import ./arch { Brush, Jets, Pose, Position }
 import ./collision { Collision }
-import ./fault { Fault, Faults }
+import ./fault { Fault, FaultKind, Faults }
 import ./geometry { Block, Point }
 import ./surface { Cell }
 import ./vehicle { Fitting, FittingKind, Vehicle }
@@ -246,4 +246,13 @@ pub spec fn are_clogged_off(jets: Jets, faults: Faults) -> Bool {
 pub spec fn fault_at(fault: Fault?, is_washing: Bool, pose: Pose) -> Fault? {
   is_reached = fault is some(:waiting(x)) and 100 * pose.station - 3500 >= x
   if is_washing and is_reached { :struck } else { fault }
+}
+
+// No fault is still waiting for a place that the arch has reached.
+pub spec fn waits_only_ahead(faults: Faults, pose: Pose) -> Bool {
+  every brush in 0..24 {
+    every kind: FaultKind {
+      if faults.get(brush, kind) is some(:waiting(x)) { x > 100 * pose.station - 3500 }
+    }
+  }
 }
