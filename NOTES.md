@@ -19,6 +19,7 @@
 13. A wash whose faults were all repaired during its scan is just like a sound one.
 14. A panel that waits silently for its wash is still connected when it's done, and one that's cut off for taking too long is told so.
 15. Blank lines never change which vehicle a description gives, and never put the replies out of step with the requests.
+16. Once a wash has had the arch at a waiting fault's place or beyond, that fault has struck. One that's sent after a wash has stopped or is done waits until the state is `washing` again.
 
 ## Other rules
 - A body is the same on both sides.
@@ -37,7 +38,6 @@
 - The arch stays where a wash or a stop left it, and the next scan starts from there.
 - A fault's BANK and SLOT are spelled just as a poll spells them, so `02` and `+2` are bad commands. Its X is read as `move` reads a number.
 - All the waiting faults that are due in one tick strike together, even if one of them stops the wash. What that tick washed stays on the map.
-- The tick that ends a wash leaves the state `done`, so a fault that waits for that last place, or one beyond it, goes on waiting.
 - A brush that's freed during a wash goes out at full speed from the next tick, but never beyond its usual path. It does so even if it has nothing left to wash. Until it's back on that path, it and its jet wash what they reach from where it is.
 - Any panel may give any order.
 - Nothing is saved, so a restart empties the bay and clears every fault.

@@ -91,6 +91,7 @@ A vehicle that has been moved across the arch's frame isn't reported. A panel ca
 
 **A fault** is a `jam` or a `clog`, and a brush has at most one of each. A poll lists them in the order of the brushes, `jam` first. They belong to the machine, and stay through washes and vehicles until they're repaired.
 - `fault` is accepted in every state, and without `at` it strikes at once. With `at`, it waits until the state is `washing` and the arch is at X or beyond, and strikes as if it had been sent just after that tick. X is at most 1,000,000 either way. A new `fault` replaces one that's waiting, but not one that has struck.
+- The tick that ends a wash strikes the faults that are due, like any other. The brushes are in by then, so the state is still `done`, with the same map. A fault beyond that last place goes on waiting, and so does one that's sent once the wash is `done`.
 - A clog turns that jet off, and it washes nothing until it's repaired. Its brush and the wash go on.
 - A jam holds the brush at the extension that it has. If it's in, scans and washes go on without it, and its jet works from there.
 - If a jammed brush is out, a wash stops as it does for a move. The state is `retracting` while any brush that can move is out, and then `jammed`. `wash`, `scan` and `leave` give `error jammed` ahead of any other error. A `move` is still accepted, and can press on that brush or collide with it.
@@ -114,7 +115,7 @@ A vehicle that has been moved across the arch's frame isn't reported. A panel ca
 - No brush moves more than 200 mm in a tick, and nothing but a tick moves one. Catching up with the clock is the same as running every tick.
 - A move during a scan or a wash always stops it, and so does a jammed brush that's out. Nothing else does. The arch then stands still and every brush that isn't jammed retracts at full speed. It stays stopped, with its jets off and its maps as they were, until a new scan starts or the vehicle leaves. A moving vehicle can still run into a brush that isn't in yet.
 - A jammed brush never moves, and the arch never moves while one is out. A clogged jet is off.
-- `fault` and `repair` change just the faults that they name. A waiting fault strikes as soon as a wash has the arch at its place or beyond, and not before, but the tick that makes a wash `done` strikes none. Nothing else changes a fault.
+- `fault` and `repair` change just the faults that they name. A waiting fault strikes as soon as a wash has the arch at its place or beyond, even in the tick that ends it, and not before. Nothing else changes a fault.
 - `repair` changes nothing but those faults, so it never stops a scan or a wash. Once a scan has begun, faults make no difference to how it moves the arch or when it ends. In a wash, the arch goes on by 100 mm in every tick until it's done or stopped.
 - In a wash, a brush that isn't jammed keeps to its planned path. One that has been freed goes out by 200 mm a tick until it meets that path, and never beyond it. Another brush's faults never take it off that path, unless they stop the wash.
 - Whenever a brush that's out is on a fitting, that fitting is on record as `hit`, and whenever one is in its clearance, as `near` or `hit`. A vehicle arrives with no collisions. A move adds just those at the place where it ends, so none if the brushes are in, and never turns `hit` into `near`. Nothing else changes the record until the vehicle leaves.

@@ -474,6 +474,7 @@ fn Gantry.tick(edit self) {
 
   @ticks += 1
   edit visit = @visit else return
+  var faults = @faults
   match visit.stage {
     :parked | :done => {}
     :stopped => {
@@ -494,11 +495,14 @@ fn Gantry.tick(edit self) {
     :washing(plan) => {
       @pose = @faults.hold(@pose, plan.poses[@pose.station + 1])
       @jets = visit.coverage.wash(@pose, visit.position, @faults)
-      if @pose.station == plan.value.last_station() { visit.stage = :done }
+      if @pose.station == plan.value.last_station() {
+        faults.strike_up_to(arch.x_of(@pose.station))  // Once it's done, `apply_faults` won't.
+        visit.stage = :done
+      }
     }
   }
 
-  @apply_faults(@faults)
+  @apply_faults(faults)
 }
 
 // Faults make no difference to a scan, so a wash whose faults were all repaired by its end begins
