@@ -82,12 +82,14 @@ In an empty bay, all but `vehicle`, `fault`, `repair` and `poll` give `no_vehicl
 
 Cells are the 100 mm squares of the body that can be seen from the five sides. So `missed 0` says nothing of the walls across a gap, a deck under a canopy, or the underside.
 
+The arch never slows for a brush that's still on its way out. So an open deck just behind a tall cab can have missed cells, even with no fittings.
+
 **A collision** comes from a `move` that carries a fitting into a brush that's out, even one that's already drawing back. A move is a jump, so only the place where it ends counts.
 - N counts the description's `fitting` lines from 1, and the lines come in that order.
 - HOW is `hit` if a brush overlaps the fitting's box, or else `near` if one overlaps its clearance, which is that box grown on all six sides. A brush fills everything from the frame to its tip, and faces that only touch don't overlap.
 - The line stays until the vehicle leaves, through later moves, scans and washes. `near` can become `hit`, but never the reverse. A collision changes nothing else.
 
-A vehicle that has been moved across the arch's frame isn't reported. A panel can see that from its position.
+`collision` lines are for fittings. A body that's moved into a brush shows only as that brush's pressure, and only while it lasts. A vehicle that has been moved across the arch's frame isn't reported. A panel can see that from its position.
 
 **A fault** is a `jam` or a `clog`, and a brush has at most one of each. A poll lists them in the order of the brushes, `jam` first. They belong to the machine, and stay through washes and vehicles until they're repaired.
 - `fault` is accepted in every state, and without `at` it strikes at once. With `at`, it waits until the state is `washing` and the arch is at X or beyond, and strikes as if it had been sent just after that tick. X is at most 1,000,000 either way. A new `fault` replaces one that's waiting, but not one that has struck.
