@@ -130,7 +130,7 @@ The arch never slows for a brush that's still on its way out. So an open deck ju
 The planned paths are proved safe, but aren't proved to wash anything. It's only tested that a wash passes over the whole vehicle, that the brushes go out as far as they safely can, and that the same paths are planned with faults as without.
 
 **Proved of what's read and written:**
-- If a description is accepted, the vehicle has every fitting and section that its lines give, with their numbers, and nothing else. No line is dropped as a description is read, and the gantry is given the vehicle that was parsed. A blank line is never the one that's refused, and adds nothing to the vehicle. Otherwise, which descriptions are accepted is only tested.
+- If a description is accepted, the vehicle has every fitting and section that its lines give, with their numbers, and nothing else. No line is dropped as a description is read, and the gantry is given the vehicle that was parsed. A blank line adds nothing to the vehicle, and is never the line that the parser refuses. Otherwise, which descriptions are accepted is only tested.
 - A `move` that succeeds gives the gantry the two numbers on its line, and no command but `scan` asks it to restart a stopped wash.
 - A poll ends with its count of missed cells, and then one line for each fitting that has a collision on record, in order, with its number, its kind and `hit` or `near`.
 - A map's text has each cell's mark in that cell's square, and a dot in every other, facing the way that's described above.

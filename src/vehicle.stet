@@ -60,6 +60,9 @@ pub fn parse(name: Str, lines: [Text]) -> Vehicle {
   claim if succeeds { marks_fittings(lines, result.fittings) }
   claim if succeeds { as_slabs(result.body) == description.slabs_of(lines) }
   claim if succeeds { result.length == description.total_length(lines) }
+  claim if fails BadDescription { line_number, .. } and 2 <= line_number < lines.size + 2 {
+    not description.is_blank_line(lines[line_number - 2])
+  }
 
   if not is_name(name) { fail BadDescription { line_number: 1, problem: :name } }
 
