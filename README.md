@@ -42,9 +42,18 @@ map left 50 20
 
 `#` is brushed, `~` is jetted, `X` is missed (here, behind the mirror), and `.` has no surface.
 
+## The limits on a vehicle and the bay
+
+Lengths are whole millimeters: x runs back from the vehicle's nose, y to the right of its center line, and z up from the floor.
+
+- A body may be 25,000 long, 3000 wide and 4500 high. A fitting has to lie within x -1000..26000, y -1900..1900 and z 0..4700.
+- A description may have 250 sections of 45 bands each, and 100 fittings. A name is 1 to 64 letters, digits, hyphens or underscores.
+- The bay holds one vehicle. To be scanned or washed, it has to stand within 500 of the bay's mark lengthwise and 300 sideways, or the answer is `error out_of_bay`.
+- `move` takes up to 1,000,000 either way, and anything more is a bad command.
+
 ## The protocol
 
-Requests are lines of text. A reply is any lines of data, and then `ok` or `error CODE`. There is one bay, which all connections share, and any panel may give any order, even to move a vehicle that another is washing. Lengths are whole millimeters: x runs back from the vehicle's nose, y to the right of its center line, and z up from the floor.
+Requests are lines of text. A reply is any lines of data, and then `ok` or `error CODE`. There is one bay, which all connections share, and any panel may give any order, even to move a vehicle that another is washing.
 
 | Request | What it does | Errors |
 |-|-|-|
@@ -58,16 +67,17 @@ Requests are lines of text. A reply is any lines of data, and then `ok` or `erro
 | `poll` | Reports the state, the brushes, the faults and the count of cells | |
 | `map FACE` | Draws the `left`, `right`, `top`, `front` or `rear` | |
 
-In an empty bay, all but `vehicle`, `fault`, `repair` and `poll` give `no_vehicle`. After `bad_command`, `too_long`, `timeout` or `server_full`, the connection closes.
+Where several of a request's errors apply, it gives the first. In an empty bay, all but `vehicle`, `fault`, `repair` and `poll` give `no_vehicle`. After `bad_command`, `too_long`, `timeout` or `server_full`, the connection closes.
 
 **A blank line** has nothing but spaces and tabs, whether it ends in LF or CRLF. Between requests it gets no reply, and isn't the start of one. In a description it's passed over, but counts in the line number of a `bad_vehicle`, and toward the 350 lines that may come between `vehicle` and `end`. More than that is `too_long`, and so is any line of over 1024 bytes.
 
 **Time limits** are in real minutes, at any `--speed`. A connection that runs over one gets `error timeout` and is closed, and any wash goes on. A server that shuts down doesn't send that.
-- A connection may be silent between requests for ten minutes, which outlasts any wash. They start again from a blank line.
-- One request, even a whole description, has a minute to arrive, from its first byte. One that takes longer does nothing.
+- A connection may be silent between requests for ten minutes, which outlasts any wash. A new one has as long for its first request to begin, and the ten minutes start again from a blank line.
+- One request, even a whole description, has a minute to arrive, from its first byte. One that takes longer does nothing. Any line that has begun has that minute to end, even if it would have been blank.
+- A full server turns a newcomer away with `error server_full`. It never closes a quiet connection to make room.
 
-**A description** has two kinds of line:
-- `section LENGTH HEIGHT:WIDTH …` adds a row of the grid behind the last one. Each pair gives the body's width up to that height, so `300:0 1100:1800` is open below 300, and 1800 wide from there to 1100. A body is the same on both sides, except that an odd millimeter of width goes on the right. So mark anything that sticks out on one side as a fitting.
+**A description** has two kinds of line. One bad line refuses all of it, and the error counts the `vehicle` line as line 1.
+- `section LENGTH HEIGHT:WIDTH …` adds a row of the grid behind the last one. Each pair is a band, which gives the body's width up to that height, so `300:0 1100:1800` is open below 300, and 1800 wide from there to 1100. A body is the same on both sides, except that an odd millimeter of width goes on the right. So mark anything that sticks out on one side as a fitting.
 - `fitting KIND X..X Y..Y Z..Z` marks a box. Brushes stay 150 from a `mirror`, 100 from a `beacon` and 300 from a `hose`.
 
 **A poll** has these lines. An empty bay has no `vehicle`, `cells` or `collision`.
@@ -89,7 +99,7 @@ The arch never slows for a brush that's still on its way out. So an open deck ju
 - HOW is `hit` if a brush overlaps the fitting's box, or else `near` if one overlaps its clearance, which is that box grown on all six sides. A brush fills everything from the frame to its tip, and faces that only touch don't overlap.
 - The line stays until the vehicle leaves, through later moves, scans and washes. `near` can become `hit`, but never the reverse. A collision changes nothing else.
 
-`collision` lines are for fittings. A body that's moved into a brush shows only as that brush's pressure, and only while it lasts. A vehicle that has been moved across the arch's frame isn't reported. A panel can see that from its position.
+`collision` lines are for fittings. A body that's moved into a brush shows only as that brush's pressure, and only while it lasts. A vehicle that has been moved across the arch's frame isn't reported. A panel can see that from its position. A brush that is in reads no pressure and collides with nothing, even then.
 
 **A fault** is a `jam` or a `clog`, and a brush has at most one of each. A poll lists them in the order of the brushes, `jam` first. They belong to the machine, and stay through washes and vehicles until they're repaired.
 - `fault` is accepted in every state, and without `at` it strikes at once. With `at`, it waits until the state is `washing` and the arch is at X or beyond, and strikes as if it had been sent just after that tick. X is at most 1,000,000 either way. A new `fault` replaces one that's waiting, but not one that has struck.
