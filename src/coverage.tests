@@ -22,7 +22,7 @@ test "a plain box has its sides and roof brushed, and its ends jetted" (parking:
 }
 
 test "jets take over around a fitting, and what it hides is missed" {
-  van = washed(fleet.parse(fleet.van))
+  van = washed(fleet.parse(fleet.two_mirror_van))
   expect van.mark_at(:left, 1149, -950, 1449) is :missed
   expect van.mark_at(:left, 1249, -950, 1449) is :jetted
   expect van.mark_at(:left, 1849, -950, 1449) is :brushed

@@ -3,7 +3,17 @@ import ./arch { Position }
 import ./geometry { Block, Span }
 import ./vehicle { Fitting, FittingKind, Vehicle }
 
-pub const van = """
+// README.md's van, with a mirror on its left. A sound wash misses 7 cells: 3 behind the mirror, and
+// 4 under the beacon.
+pub const one_mirror_van = """
+  section 1000 300:0 1100:1800
+  section 4000 300:0 2000:1900
+  fitting mirror 1100..1200 -1200..-950 1300..1600
+  fitting beacon 2500..2700 -100..100 2000..2200
+  """
+
+// The same van with a mirror on its right too, which hides 3 more cells. A sound wash misses 10.
+pub const two_mirror_van = """
   section 1000 300:0 1100:1800
   section 4000 300:0 2000:1900
   fitting mirror 1100..1200 -1200..-950 1300..1600

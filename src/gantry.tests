@@ -13,7 +13,7 @@ fn Gantry.run(edit self, ticks: Int) { @advance_to(@ticks + ticks) }
 fn Gantry.run_to_rest(edit self) { @run(1_000_000_000_000) }
 
 test "the arch scans out and back with its brushes retracted, and then washes" {
-  var gantry = gantry_with(fleet.parse(fleet.van))
+  var gantry = gantry_with(fleet.parse(fleet.two_mirror_van))
   gantry.order_wash()
   gantry.run(23)
   expect gantry.pose == Pose { station: 115 }
@@ -29,7 +29,7 @@ test "the arch scans out and back with its brushes retracted, and then washes" {
 }
 
 test "a wash that is under way can't be ordered again, or left" {
-  var gantry = gantry_with(fleet.parse(fleet.van))
+  var gantry = gantry_with(fleet.parse(fleet.two_mirror_van))
   gantry.order_wash()
   gantry.run(each(0, 30, 100))
   expect gantry.order_wash() fails :busy
@@ -43,7 +43,7 @@ test "the next scan starts from wherever the last wash left the arch" {
   gantry.release()
   expect gantry.order_wash() fails :no_vehicle
 
-  gantry.admit(Frozen.of(fleet.parse(fleet.van)))
+  gantry.admit(Frozen.of(fleet.parse(fleet.two_mirror_van)))
   gantry.order_wash()
   gantry.run(2)
   expect gantry.pose == Pose { station: 180 }
@@ -52,15 +52,15 @@ test "the next scan starts from wherever the last wash left the arch" {
   expect gantry.pose == Pose { station: 115 }
 }
 
-fn half_washed_van() -> Gantry {
-  var gantry = gantry_with(fleet.parse(fleet.van))
+fn half_washed_two_mirror_van() -> Gantry {
+  var gantry = gantry_with(fleet.parse(fleet.two_mirror_van))
   gantry.order_wash()
   gantry.run(110)
   gantry
 }
 
 test "a move halts the arch and the jets at once, and the brushes retract at full speed" {
-  var gantry = half_washed_van()
+  var gantry = half_washed_two_mirror_van()
   before = copy gantry
   expect before.jets.has(true) and before.pose.extensions[19] == 3060
 
@@ -79,20 +79,20 @@ test "a move halts the arch and the jets at once, and the brushes retract at ful
 }
 
 test "a vehicle that moves into a brush shows as too much pressure" {
-  var gantry = half_washed_van()
+  var gantry = half_washed_two_mirror_van()
   gantry.move_vehicle(Position { x: 0, y: 40 })
   expect (gantry.pressure_on(2), gantry.pressure_on(11)) == (1000, 5000)
 }
 
 test "a brush that is in feels nothing, even with the vehicle standing across the arch's frame" {
-  var gantry = half_washed_van()
+  var gantry = half_washed_two_mirror_van()
   gantry.move_vehicle(Position { x: 0, y: each(-2000, 2000) })
   gantry.run_to_rest()
   for brush in 0..arch.brush_count { expect gantry.pressure_on(brush) == 0 }
 }
 
 test "a new scan follows the vehicle to where it stands, and keeps the map" {
-  var gantry = half_washed_van()
+  var gantry = half_washed_two_mirror_van()
   expect gantry.rescan() fails :not_stopped
   tally = gantry.current().coverage.tally()
 
@@ -109,7 +109,7 @@ test "a new scan follows the vehicle to where it stands, and keeps the map" {
 }
 
 test "a move during a scan stops the wash too" {
-  var gantry = gantry_with(fleet.parse(fleet.van))
+  var gantry = gantry_with(fleet.parse(fleet.two_mirror_van))
   gantry.order_wash()
   gantry.run(each(0, 10, 46))
   gantry.move_vehicle(Position { x: 1, y: 0 })
@@ -119,7 +119,8 @@ test "a move during a scan stops the wash too" {
 
 test "a vehicle that is out of the bay isn't scanned" {
   (x, y) = each((501, 0), (-501, 0), (0, 301), (0, -301), (1_000_000, -1_000_000))
-  var parked = gantry_with(fleet.parse(fleet.van)), stopped = half_washed_van()
+  var parked = gantry_with(fleet.parse(fleet.two_mirror_van))
+  var stopped = half_washed_two_mirror_van()
   parked.move_vehicle(Position { x, y })
   expect parked.order_wash() fails :out_of_bay
 
@@ -172,7 +173,7 @@ test "the rules hold at every tick, whatever is ordered" (steps: [Step; 8]) {
         }
         :change_vehicle => {
           gantry.release()
-          gantry.admit(Frozen.of(fleet.parse(fleet.van)))
+          gantry.admit(Frozen.of(fleet.parse(fleet.two_mirror_van)))
           has_moved = false
         }
         :wait(ticks) => for _ in 0..ticks { gantry.expect_safe_tick(has_moved) }
@@ -182,7 +183,7 @@ test "the rules hold at every tick, whatever is ordered" (steps: [Step; 8]) {
 }
 
 test "time costs nothing while a brush is jammed out, and the arch stays where it was" {
-  var gantry = half_washed_van()
+  var gantry = half_washed_two_mirror_van()
   var expected = Pose { station: gantry.pose.station }
   expected.extensions[19] = 3060
 
@@ -194,7 +195,7 @@ test "time costs nothing while a brush is jammed out, and the arch stays where i
 }
 
 test "a jammed brush that is out is the first reason to refuse, wherever the vehicle is" {
-  var gantry = half_washed_van()
+  var gantry = half_washed_two_mirror_van()
   gantry.cause_fault(2, :jam, :struck)
   gantry.move_vehicle(Position { x: each(0, 5000) })
   gantry.run(each(0, 100))
@@ -207,7 +208,7 @@ test "a jammed brush that is out is the first reason to refuse, wherever the veh
 test "a fault waits for a wash, from its first tick to its last" {
   (x, ticks) =
     each((-1_000_000, 47), (-3500, 47), (-3499, 48), (7900, 161), (7901, 162), (8000, 162))
-  var gantry = gantry_with(fleet.parse(fleet.van))
+  var gantry = gantry_with(fleet.parse(fleet.two_mirror_van))
   gantry.cause_fault(4, :jam, :waiting(x))
   gantry.order_wash()
   gantry.run(ticks - 1)
@@ -218,7 +219,7 @@ test "a fault waits for a wash, from its first tick to its last" {
 }
 
 test "a fault that a wash doesn't reach waits for a longer vehicle" {
-  var gantry = gantry_with(fleet.parse(fleet.van))
+  var gantry = gantry_with(fleet.parse(fleet.two_mirror_van))
   gantry.cause_fault(2, :clog, :waiting(8001))
   gantry.order_wash()
   gantry.run_to_rest()
@@ -232,7 +233,7 @@ test "a fault that a wash doesn't reach waits for a longer vehicle" {
 }
 
 test "a fault for a place that the arch has passed strikes at once, but only during a wash" {
-  var gantry = half_washed_van()
+  var gantry = half_washed_two_mirror_van()
   gantry.cause_fault(2, :clog, :waiting(2801))
   gantry.cause_fault(3, :clog, :waiting(2800))
   gantry.cause_fault(3, :jam, :waiting(0))  // This stops the wash, so the next one waits.
@@ -243,7 +244,7 @@ test "a fault for a place that the arch has passed strikes at once, but only dur
 }
 
 test "faults that are due in one tick all strike, though the first stops the wash" {
-  var gantry = gantry_with(fleet.parse(fleet.van))
+  var gantry = gantry_with(fleet.parse(fleet.two_mirror_van))
   gantry.cause_fault(2, :jam, :waiting(2950))
   gantry.cause_fault(11, :jam, :waiting(3000))
   gantry.cause_fault(20, :clog, :waiting(3000))

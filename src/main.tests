@@ -4,7 +4,8 @@ import server/scenarios { checkpoint, close, send_sigterm, wait, write_bytes }
 import ./fleet { Parking, Sketch }
 import ./panel { Panel, Poll }
 
-const describe_van = "vehicle van-7\n{fleet.van}\nend\n"
+const describe_one_mirror_van = "vehicle van-7\n{fleet.one_mirror_van}\nend\n"
+const describe_two_mirror_van = "vehicle two-mirrors\n{fleet.two_mirror_van}\nend\n"
 const every_map = "map left\nmap right\nmap top\nmap front\nmap rear\n"
 
 fn with_server(scenario: fn()) {
@@ -58,19 +59,19 @@ test "a shutdown doesn't wait for an idle client" with scenarios {
 
 test "the bay holds one vehicle, which every panel sees" with scenarios {
   with_server(() => {
-    expect send("a", describe_van) == "ok\n"
-    expect send("b", "poll\n").starts_with("state parked\nvehicle van-7")
-    expect send("b", describe_van) == "error occupied\n"
+    expect send("a", describe_two_mirror_van) == "ok\n"
+    expect send("b", "poll\n").starts_with("state parked\nvehicle two-mirrors")
+    expect send("b", describe_two_mirror_van) == "error occupied\n"
     expect send("b", "leave\nleave\n") == "ok\nerror no_vehicle\n"
   })
 }
 
 test "a description that is bad, cut off or endless admits nothing" with scenarios {
   with_server(() => {
-    expect send("a", "vehicle van\n{fleet.van}\nfitting hoze 0..1 0..1 0..1\nend\n")
+    expect send("a", "vehicle van\n{fleet.two_mirror_van}\nfitting hoze 0..1 0..1 0..1\nend\n")
       == "error bad_vehicle line 7: a fitting is a mirror, a beacon or a hose\n"
 
-    expect send("b", "vehicle van\n{fleet.van}\n") == ""
+    expect send("b", "vehicle van\n{fleet.two_mirror_van}\n") == ""
     close("b")
     expect send("c", "vehicle van\n{"section 1 1:1\n".repeat(351)}") == "error too_long\n"
     expect send("a", "poll\n").starts_with("state empty\n")
@@ -79,7 +80,8 @@ test "a description that is bad, cut off or endless admits nothing" with scenari
 
 test "of several vehicles that arrive at once, one gets the bay" with scenarios {
   with_server(() => {
-    replies = simulate(only: [], () => tasks.map_index(3, i => send("panel-{i}", describe_van)))
+    replies =
+      simulate(only: [], () => tasks.map_index(3, i => send("panel-{i}", describe_two_mirror_van)))
     expect replies.sorted() == ["error occupied\n", "error occupied\n", "ok\n"]
   })
 }
@@ -96,7 +98,8 @@ test "a map shows the outline, and all of it is missed before a wash" with scena
 
 test "a wash goes on after the panel that ordered it has hung up" with scenarios {
   with_server(() => {
-    expect send("a", "{describe_van}wash\npoll\n").starts_with("ok\nok\nstate scanning\n")
+    expect send("a", "{describe_two_mirror_van}wash\npoll\n")
+      .starts_with("ok\nok\nstate scanning\n")
     close("a")
 
     wait(58500ms)
@@ -111,7 +114,7 @@ test "a wash goes on after the panel that ordered it has hung up" with scenarios
 
 test "--speed shortens a wash" with scenarios {
   scenarios.run(main, settings: ["--listen", "127.0.0.1:8090", "--speed", "10"], () => {
-    _ = send("a", "{describe_van}wash\n")
+    _ = send("a", "{describe_two_mirror_van}wash\n")
     wait(7500ms)
     expect send("a", "poll\n").starts_with("state washing\n")
     wait(1s)
@@ -121,7 +124,7 @@ test "--speed shortens a wash" with scenarios {
 
 test "of several panels that order a wash at once, one starts it" with scenarios {
   with_server(() => {
-    _ = send("a", describe_van)
+    _ = send("a", describe_two_mirror_van)
     replies = simulate(only: [], () => tasks.map_index(3, i => send("panel-{i}", "wash\n")))
     expect replies.sorted() == ["error busy\n", "error busy\n", "ok\n"]
   })
@@ -129,7 +132,7 @@ test "of several panels that order a wash at once, one starts it" with scenarios
 
 test "a jet stands in for the brush at a mirror, and a new wash starts a new map" with scenarios {
   with_server(() => {
-    _ = send("a", "{describe_van}wash\n")
+    _ = send("a", "{describe_two_mirror_van}wash\n")
     wait(47500ms)
     expect send("a", "poll\n").contains("\nbrush left 2 1150 0 on\n")
 
@@ -143,10 +146,10 @@ test "a jet stands in for the brush at a mirror, and a new wash starts a new map
 
 test "after a move, only a scan restarts the wash" with scenarios {
   with_server(() => {
-    _ = send("a", "{describe_van}wash\n")
+    _ = send("a", "{describe_two_mirror_van}wash\n")
     wait(55s)
     expect send("b", "move 120 -30\npoll\n")
-      .starts_with("ok\nstate retracting\nvehicle van-7 120 -30\n")
+      .starts_with("ok\nstate retracting\nvehicle two-mirrors 120 -30\n")
 
     wait(5m)
     expect send("c", "wash\npoll\n").starts_with("error stopped\nstate stopped\n")
@@ -159,7 +162,7 @@ test "after a move, only a scan restarts the wash" with scenarios {
 
 test "a move that races a wash order never leaves the brushes on the old path" with scenarios {
   scenarios.run(main, settings: ["--listen", "127.0.0.1:8090", "--speed", "10"], () => {
-    _ = send("a", describe_van)
+    _ = send("a", describe_two_mirror_van)
     orders = ["wash\n", "move 0 200\n"]
     _ = simulate(only: [], () => tasks.map_index(2, i => send("panel-{i}", orders[i])))
 
@@ -172,7 +175,7 @@ test "a move that races a wash order never leaves the brushes on the old path" w
 
 test "a stopped wash keeps its jets off and its maps, whatever is ordered" with scenarios {
   with_server(() => {
-    _ = send("a", "{describe_van}wash\n")
+    _ = send("a", "{describe_two_mirror_van}wash\n")
     wait(47500ms)
 
     // All of these arrive in one tick, so the move has to come after that tick's washing.
@@ -180,7 +183,7 @@ test "a stopped wash keeps its jets off and its maps, whatever is ordered" with 
     expect running.contains(" on\n")
     maps = rest?.strip_suffix("ok\n") else panic("the move was refused")
 
-    for order in ["poll\n", "wash\n", "move 300 -200\n", describe_van, "move 0 0\n"] {
+    for order in ["poll\n", "wash\n", "move 300 -200\n", describe_two_mirror_van, "move 0 0\n"] {
       _ = send("a", order)
       expect send("a", "poll\n").count(" off\n") == 24
       expect send("a", every_map) == maps
@@ -251,20 +254,10 @@ test "a panel that watches any vehicle's wash sees the rules kept, and draws the
   })
 }
 
-// README.md's van, which has one mirror.
-const describe_readme_van = """
-  vehicle van-7
-  section 1000 300:0 1100:1800
-  section 4000 300:0 2000:1900
-  fitting mirror 1100..1200 -1200..-950 1300..1600
-  fitting beacon 2500..2700 -100..100 2000..2200
-  end
-  """
-
-// Washes that van until the arch is at `x`, and returns the time of that tick.
-fn wash_van_to(x: Int) -> Int {
+// Washes the van until the arch is at `x`, and returns the time of that tick.
+fn wash_one_mirror_van_to(x: Int) -> Int {
   var clock = checkpoint().at
-  expect send("a", "{describe_readme_van}\nwash\n") == "ok\nok\n"
+  expect send("a", "{describe_one_mirror_van}wash\n") == "ok\nok\n"
   loop {
     poll = poll_next_tick(edit clock)
     if poll.state == "washing" and poll.arch == x { return clock }
@@ -286,7 +279,7 @@ const mirror_near = "collision 1 mirror near\n"
 
 test "a collision stays in the poll until the vehicle leaves" with scenarios {
   with_server(() => {
-    _ = wash_van_to(1700)
+    _ = wash_one_mirror_van_to(1700)
     expect collisions_after("move 500 0\n") == mirror_hit
 
     for (orders, state) in [("", "stopped"), ("scan\n", "done"), ("wash\n", "done")] {
@@ -299,7 +292,7 @@ test "a collision stays in the poll until the vehicle leaves" with scenarios {
       expect current_state() == state
     }
 
-    expect send("a", "leave\n{describe_readme_van}\n") == "ok\nok\n"
+    expect send("a", "leave\n{describe_one_mirror_van}") == "ok\nok\n"
     expect collisions_after("") == ""
   })
 }
@@ -308,14 +301,14 @@ test "a move is judged where it ends, and faces that only touch don't overlap" w
   (x, expected) =
     each((250, ""), (251, mirror_near), (400, mirror_near), (401, mirror_hit), (5000, ""))
   with_server(() => {
-    _ = wash_van_to(1700)
+    _ = wash_one_mirror_van_to(1700)
     expect collisions_after("move {x} 0\n") == expected
   })
 }
 
 test "near can become hit, but never the reverse" with scenarios {
   with_server(() => {
-    _ = wash_van_to(1700)
+    _ = wash_one_mirror_van_to(1700)
     polls = move_in_one_tick([(300, 0), (500, 0), (300, 0), (0, 0)])
     expect polls[0].collisions == ["collision 1 mirror near"]
     for poll in polls[1..] { expect poll.collisions == ["collision 1 mirror hit"] }
@@ -324,7 +317,7 @@ test "near can become hit, but never the reverse" with scenarios {
 
 test "collisions come in the order of the description's fittings" with scenarios {
   with_server(() => {
-    _ = wash_van_to(2200)
+    _ = wash_one_mirror_van_to(2200)
     polls = move_in_one_tick([(-500, 0), (800, 0)])
     expect polls[0].collisions == ["collision 2 beacon hit"]
     expect polls[1].collisions == ["collision 1 mirror near", "collision 2 beacon hit"]
@@ -333,7 +326,7 @@ test "collisions come in the order of the description's fittings" with scenarios
 
 test "nothing collides with brushes that are in, even across the frame" with scenarios {
   with_server(() => {
-    _ = wash_van_to(1700)
+    _ = wash_one_mirror_van_to(1700)
     expect collisions_after("move 0 0\n") == ""
     wait(13s)
     expect current_state() == "stopped"
@@ -345,7 +338,7 @@ test "nothing collides with brushes that are in, even across the frame" with sce
 test "a move is judged against brushes that are drawing back, as they then stand" with scenarios {
   (ticks, extension, expected) = each((2, 1150, ""), (1, 1350, mirror_hit))
   with_server(() => {
-    clock = wash_van_to(1700)
+    clock = wash_one_mirror_van_to(1700)
     expect collisions_after("move 0 0\n") == ""
 
     // No poll comes between, so the move itself has to bring the brushes up to date.
@@ -358,7 +351,7 @@ test "a move is judged against brushes that are drawing back, as they then stand
 
 test "of several panels' moves at once, the worst collision is kept" with scenarios {
   with_server(() => {
-    _ = wash_van_to(1700)
+    _ = wash_one_mirror_van_to(1700)
     orders = ["move 300 0\n", "move 500 0\n", "move 0 0\n"]
     _ = simulate(only: [], () => tasks.map_index(3, i => send("panel-{i}", orders[i])))
     expect collisions_after("") == mirror_hit
@@ -394,7 +387,7 @@ test "every brush can have both faults, and they come between the brushes and th
     names = poll_after("").brushes.map(brush => "{brush.bank} {brush.slot}")
     lines =
       names.flat_map(name => ["fault {name} jam at -1000000\n", "fault {name} clog at 1000000\n"])
-    expect send("a", "{lines.reversed().join("")}{describe_van}") == "ok\n".repeat(49)
+    expect send("a", "{lines.reversed().join("")}{describe_two_mirror_van}") == "ok\n".repeat(49)
     expect send("a", "poll\n").contains("brush top 5 0 0 off\n{lines.join("")}cells ")
     expect poll_after(names.map(name => "repair {name}\n").join("")).faults == []
   })
@@ -428,7 +421,8 @@ test "a fault or a repair that isn't well formed is a bad command" with scenario
 test "a repair is accepted during a scan, a wash and a stop, and changes nothing else"
     with scenarios {
   with_server(() => {
-    expect send("a", "{describe_van}repair top 0\nfault top 0 clog\nwash\n") == "ok\n".repeat(4)
+    expect send("a", "{describe_two_mirror_van}repair top 0\nfault top 0 clog\nwash\n")
+      == "ok\n".repeat(4)
     for state in ["scanning", "washing"] {
       before = poll_after("")
       expect before.state == state and before.faults == ["fault top 0 clog"]
@@ -448,9 +442,10 @@ fn counts(brushed: Int, jetted: Int, missed: Int) -> Text {
 }
 
 // Parks README.md's van, gives the orders and then `wash`, and returns the time at which it began.
-fn wash_van_after(orders: Str) -> Int {
+fn wash_one_mirror_van_after(orders: Str) -> Int {
   clock = checkpoint().at
-  expect send("a", "{describe_readme_van}\n{orders}wash\n") == "ok\n".repeat(orders.count("\n") + 2)
+  expect send("a", "{describe_one_mirror_van}{orders}wash\n")
+    == "ok\n".repeat(orders.count("\n") + 2)
   clock
 }
 
@@ -467,7 +462,7 @@ fn polls_until(edit clock: Int, state: Str) -> List<Poll> {
 
 test "a clogged jet washes nothing, and its brush goes on" with scenarios {
   with_server(() => {
-    var clock = wash_van_after("fault left 2 clog\n")
+    var clock = wash_one_mirror_van_after("fault left 2 clog\n")
     expect polls_until(edit clock, "done").all(poll => not poll.brushes[2].is_jetting)
     expect poll_after("").cells == counts(2256, 780, 144)
   })
@@ -475,7 +470,7 @@ test "a clogged jet washes nothing, and its brush goes on" with scenarios {
 
 test "a clog turns just its own jet off, at once" with scenarios {
   with_server(() => {
-    _ = wash_van_to(1200)
+    _ = wash_one_mirror_van_to(1200)
     var expected = poll_after("")
     expect expected.brushes[2].is_jetting and expected.brushes[3].is_jetting
 
@@ -487,12 +482,12 @@ test "a clog turns just its own jet off, at once" with scenarios {
 
 test "a wash goes on without a brush that is jammed in, whose jet still works" with scenarios {
   with_server(() => {
-    var clock = wash_van_after("fault left 2 jam\n")
+    var clock = wash_one_mirror_van_after("fault left 2 jam\n")
     expect polls_until(edit clock, "done").all(poll => poll.brushes[2].extension == 0)
     expect poll_after("").cells == counts(2085, 780, 315)
     expect poll_after("leave\n").faults == ["fault left 2 jam"]
 
-    clock = wash_van_after("move 0 -300\n")
+    clock = wash_one_mirror_van_after("move 0 -300\n")
     _ = polls_until(edit clock, "done")
     expect poll_after("").cells == counts(2125, 978, 77)
   })
@@ -502,7 +497,7 @@ fn Poll.extensions(self) -> List<Int> { @brushes.map(brush => brush.extension) }
 
 test "brushes jam as they draw back, and each one stays until it's repaired" with scenarios {
   with_server(() => {
-    var clock = wash_van_to(1700)
+    var clock = wash_one_mirror_van_to(1700)
     _ = poll_after("move 0 0\n")
     _ = poll_next_tick(edit clock)
     reply = send("a", "fault left 2 jam\nfault left 3 jam\nscan\npoll\n")
@@ -519,7 +514,7 @@ test "brushes jam as they draw back, and each one stays until it's repaired" wit
 
 test "a clog that waits leaves the front jetted, and the rear missed" with scenarios {
   with_server(() => {
-    _ = wash_van_after("fault left 2 clog at 3000\n")
+    _ = wash_one_mirror_van_after("fault left 2 clog at 3000\n")
     close("a")
 
     wait(90s)
@@ -532,7 +527,7 @@ test "a clog that waits leaves the front jetted, and the rear missed" with scena
 test "a scan sets off no fault, and one that strikes a brush that is in stops nothing"
     with scenarios {
   with_server(() => {
-    var clock = wash_van_after("fault left 2 jam at -2000\n")
+    var clock = wash_one_mirror_van_after("fault left 2 jam at -2000\n")
     waiting = polls_until(edit clock, "washing")
     expect waiting.all(poll => poll.faults == ["fault left 2 jam at -2000"])
 
@@ -544,7 +539,7 @@ test "a scan sets off no fault, and one that strikes a brush that is in stops no
 
 test "a jam stops the wash at its place, at full speed and with nobody polling" with scenarios {
   scenarios.run(main, settings: ["--listen", "127.0.0.1:8090", "--speed", "1000"], () => {
-    _ = wash_van_after("fault left 2 jam at 2950\n")
+    _ = wash_one_mirror_van_after("fault left 2 jam at 2950\n")
     wait(2s)
     reply = send("a", "poll\n")
     expect reply.starts_with("state jammed\nvehicle van-7 0 0\narch 3000\n")
@@ -556,7 +551,7 @@ test "a jam stops the wash at its place, at full speed and with nobody polling" 
 
 test "a repaired brush retracts, and only a scan restarts the wash" with scenarios {
   with_server(() => {
-    var clock = wash_van_after("fault left 2 jam at 2950\n")
+    var clock = wash_one_mirror_van_after("fault left 2 jam at 2950\n")
     _ = polls_until(edit clock, "jammed")
     polls = [poll_after("repair left 2\n")] + polls_until(edit clock, "stopped")
     expect polls.size == 10 and polls[..9].all(poll => poll.state == "retracting")
@@ -570,7 +565,7 @@ test "a repaired brush retracts, and only a scan restarts the wash" with scenari
 
 test "a move can press on a jammed brush, or carry a fitting into it" with scenarios {
   with_server(() => {
-    var clock = wash_van_after("fault left 2 jam at 1700\n")
+    var clock = wash_one_mirror_van_after("fault left 2 jam at 1700\n")
     _ = polls_until(edit clock, "jammed")
     expect send("a", "poll\n").contains("\nbrush left 2 1550 0 off\n")
     expect send("a", "move 0 -100\npoll\n").contains("\nbrush left 2 1550 5000 off\n")
@@ -584,7 +579,7 @@ test "a move can press on a jammed brush, or carry a fitting into it" with scena
 
 test "when a jam races a repair, the brush ends up either held or in" with scenarios {
   with_server(() => {
-    _ = wash_van_to(3000)
+    _ = wash_one_mirror_van_to(3000)
     _ = poll_after("fault left 2 jam at 7000\n")
     orders = ["fault left 2 jam\n", "repair left 2\n", "fault left 2 clog\n"]
     replies =
@@ -613,12 +608,12 @@ test "faults that are repaired during the scan leave a sound wash" with scenario
   ticks = each(0, 24, 46)
   var sound = List<Poll>()
   with_server(() => {
-    var clock = wash_van_after("")
+    var clock = wash_one_mirror_van_after("")
     sound = polls_until(edit clock, "done")
   })
 
   with_server(() => {
-    var clock = wash_van_after("fault left 2 jam\nfault left 2 clog\n")
+    var clock = wash_one_mirror_van_after("fault left 2 jam\nfault left 2 clog\n")
     for _ in 0..ticks { expect poll_next_tick(edit clock).faults.size == 2 }
 
     repaired = poll_after("repair left 2\n")
@@ -648,8 +643,8 @@ fn poll_at_end(began: Int) -> Poll {
 
 // Washes that van with these faults, and gives the repairs with the arch at `x`. Returns the time
 // at which the wash began, and the time of the repairs.
-fn repair_van_at(x: Int, faults: Str, repairs: Str = "repair left 2\n") -> (Int, Int) {
-  began = wash_van_after(faults)
+fn repair_one_mirror_van_at(x: Int, faults: Str, repairs: Str = "repair left 2\n") -> (Int, Int) {
+  began = wash_one_mirror_van_after(faults)
   var clock = began
   _ = wash_on_to(edit clock, x)
   expect poll_after(repairs).state == "washing"
@@ -659,7 +654,7 @@ fn repair_van_at(x: Int, faults: Str, repairs: Str = "repair left 2\n") -> (Int,
 test "a brush that is freed ahead of the nose washes as a sound one does" with scenarios {
   x = each(-3500, -2000)
   with_server(() => {
-    var (began, clock) = repair_van_at(x, "fault left 2 jam\n")
+    var (began, clock) = repair_one_mirror_van_at(x, "fault left 2 jam\n")
     _ = wash_on_to(edit clock, 3000)
     expect send("a", "poll\n").contains("\nbrush left 2 1610 3000 off\n")
     expect poll_at_end(began).cells == counts(2256, 917, 7)
@@ -668,7 +663,7 @@ test "a brush that is freed ahead of the nose washes as a sound one does" with s
 
 test "a brush that is freed beside the body goes out at full speed, up to its path" with scenarios {
   with_server(() => {
-    var (_, clock) = repair_van_at(500, "fault left 2 jam\n")
+    var (_, clock) = repair_one_mirror_van_at(500, "fault left 2 jam\n")
     expect poll_after("").brushes[2].extension == 0
 
     // Its path keeps to 1150 until it has passed the mirror.
@@ -680,7 +675,7 @@ test "a brush that is freed beside the body goes out at full speed, up to its pa
 test "a brush that is freed past the tail stays in" with scenarios {
   x = each(6000, 7500)
   with_server(() => {
-    var (_, clock) = repair_van_at(x, "fault left 2 jam\n")
+    var (_, clock) = repair_one_mirror_van_at(x, "fault left 2 jam\n")
     polls = [poll_after("")] + polls_until(edit clock, "done")
     expect polls.all(poll => poll.faults == [] and poll.brushes[2].extension == 0)
 
@@ -692,7 +687,7 @@ test "a brush that is freed past the tail stays in" with scenarios {
 test "a jet that is cleared washes the rear, and the front stays missed" with scenarios {
   x = each(2000, 4000)
   with_server(() => {
-    (began, _) = repair_van_at(x, "fault left 2 clog\n")
+    (began, _) = repair_one_mirror_van_at(x, "fault left 2 clog\n")
     expect poll_at_end(began).cells == counts(2256, 830, 94)
     expect send("a", "map front\n").count("X") == 50 and send("a", "map rear\n").count("X") == 0
   })
@@ -700,7 +695,7 @@ test "a jet that is cleared washes the rear, and the front stays missed" with sc
 
 test "a jet that is cleared works again from the next tick" with scenarios {
   with_server(() => {
-    var (_, clock) = repair_van_at(1200, "fault left 2 clog\n")
+    var (_, clock) = repair_one_mirror_van_at(1200, "fault left 2 clog\n")
     expect not poll_after("").brushes[2].is_jetting
     expect poll_next_tick(edit clock).brushes[2].is_jetting
   })
@@ -709,7 +704,7 @@ test "a jet that is cleared works again from the next tick" with scenarios {
 test "a waiting fault that is repaired never strikes" with scenarios {
   x = each(0, 2900)
   with_server(() => {
-    (began, _) = repair_van_at(x, "fault left 2 jam at 2950\n")
+    (began, _) = repair_one_mirror_van_at(x, "fault left 2 jam at 2950\n")
     poll = poll_at_end(began)
     expect poll.faults == [] and poll.cells == counts(2256, 917, 7)
   })
@@ -718,8 +713,11 @@ test "a waiting fault that is repaired never strikes" with scenarios {
 test "a repair during a wash leaves another brush's fault" with scenarios {
   x = each(2000, 4000)
   with_server(() => {
-    (began, _) =
-      repair_van_at(x, "fault left 2 clog\nfault right 2 clog\n", "repair left 2\nrepair top 0\n")
+    (began, _) = repair_one_mirror_van_at(
+      x,
+      "fault left 2 clog\nfault right 2 clog\n",
+      "repair left 2\nrepair top 0\n",
+    )
     poll = poll_at_end(began)
     expect poll.faults == ["fault right 2 clog"] and poll.cells == counts(2256, 730, 194)
   })
@@ -728,7 +726,7 @@ test "a repair during a wash leaves another brush's fault" with scenarios {
 test "a brush that was repaired can jam later in the same wash" with scenarios {
   x = each(2000, 3000)
   with_server(() => {
-    var (_, clock) = repair_van_at(x, "fault left 2 clog\n")
+    var (_, clock) = repair_one_mirror_van_at(x, "fault left 2 clog\n")
     _ = poll_after("fault left 2 jam at 4000\n")
     _ = polls_until(edit clock, "jammed")
     reply = send("a", "poll\n")
@@ -743,7 +741,7 @@ test "a brush that was repaired can jam later in the same wash" with scenarios {
 
 test "a freed brush that jams on its way out stops the wash, unless it's still in" with scenarios {
   with_server(() => {
-    var (_, clock) = repair_van_at(2000, "fault left 2 jam\n")
+    var (_, clock) = repair_one_mirror_van_at(2000, "fault left 2 jam\n")
     expect poll_after("fault left 2 jam\nrepair left 2\nfault left 2 jam at 2200\n").state
       == "washing"
 
@@ -768,7 +766,7 @@ fn expect_timeout(connection: Str, due: Int) {
 
 test "a panel may wait silently for ten minutes, and is then told why it's cut off" with scenarios {
   with_server(() => {
-    _ = wash_van_after("")
+    _ = wash_one_mirror_van_after("")
     expect stays_quiet("a", "", 590s)
     poll = poll_after("")
     expect poll.state == "done" and poll.cells == counts(2256, 917, 7)
@@ -896,10 +894,10 @@ test "the ten minutes start again from a blank line" with scenarios {
 }
 
 test "a blank line in a description is passed over, but has a line number" with scenarios {
-  spaced = describe_readme_van
+  spaced = describe_one_mirror_van
     .replace("van-7\n", "van-7\n\n")
     .replace("fitting mirror", "\nfitting mirror")
-    .replace("end", "\nend\n")
+    .replace("end", "\nend")
   with_server(() => {
     expect send("a", spaced.replace("mirror", "hoze"))
       == "error bad_vehicle line 6: a fitting is a mirror, a beacon or a hose\n"
@@ -916,7 +914,7 @@ test "a blank line in a description is passed over, but has a line number" with 
 test "blank lines count toward a description's 350" with scenarios {
   (blanks, expected) = each((346, "ok\n"), (347, "error too_long\n"))
   with_server(() => {
-    expect send("a", describe_readme_van.replace("end", "{"\n".repeat(blanks)}end\n")) == expected
+    expect send("a", describe_one_mirror_van.replace("end", "{"\n".repeat(blanks)}end")) == expected
   })
 }
 
@@ -951,7 +949,7 @@ test "the tick that ends a wash strikes a fault, and doesn't leave it for the ne
     with scenarios {
   x = each(7901, 8000)
   with_server(() => {
-    poll = poll_at_end(wash_van_after("fault left 2 jam at {x}\n"))
+    poll = poll_at_end(wash_one_mirror_van_after("fault left 2 jam at {x}\n"))
     expect poll.faults == ["fault left 2 jam"] and poll.cells == counts(2256, 917, 7)
 
     expect wash_bus_until("done").all(seen => seen.brushes[2].extension == 0)
@@ -963,7 +961,7 @@ test "the tick that ends a wash strikes a fault, and doesn't leave it for the ne
 test "a fault beyond a wash's last place goes on waiting, and so does one sent when it's done"
     with scenarios {
   with_server(() => {
-    _ = poll_at_end(wash_van_after("fault left 2 jam at 8001\n"))
+    _ = poll_at_end(wash_one_mirror_van_after("fault left 2 jam at 8001\n"))
     waiting: List<Text> = ["fault left 2 jam at 8001", "fault top 0 clog at 8000"]
     expect poll_after("fault top 0 clog at 8000\n").faults == waiting
     wait(10s)

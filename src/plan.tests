@@ -14,14 +14,14 @@ test "no path within the limits gets farther out" (limits: List<u16>) {
 }
 
 test "a brush leaves the door in time for the mirror, and comes back after it" {
-  plan = Plan(fleet.parse(fleet.van), Position {})
+  plan = Plan(fleet.parse(fleet.two_mirror_van), Position {})
   expect plan.poses[40..53].map(pose => pose.extensions[2])
     == [1660, 1550, 1350, 1150, 1150, 1150, 1150, 1150, 1150, 1150, 1150, 1350, 1550]
   expect plan.poses[53].extensions[2] == 1610
 }
 
 test "a brush that has nothing to wash stays retracted" {
-  plan = Plan(fleet.parse(fleet.van), Position {})
+  plan = Plan(fleet.parse(fleet.two_mirror_van), Position {})
   expect plan.poses.all(pose => pose.extensions[4] == 0 and pose.extensions[18] == 0)
 }
 
@@ -60,7 +60,10 @@ test "any vehicle's plan is safe all the way along" (sketch: Sketch, parking: Pa
 
 test "brushes never meet each other, even around a very narrow vehicle" {
   position = Position { x: 0, y: each(-300, 0, 300) }
-  for pose in Plan(fleet.parse(each(fleet.van, "section 1000 1000:20")), position).poses {
+  for pose in Plan(
+    fleet.parse(each(fleet.two_mirror_van, "section 1000 1000:20")),
+    position,
+  ).poses {
     blocks = List.filled_by(arch.brush_count, brush => pose.block_of(brush, position))
     for index, block in blocks {
       expect not blocks[..index].any(other => other.overlaps(block))

@@ -3,7 +3,7 @@ import ./fleet
 fn on_van(brush: Brush, station: arch.Station, extension: arch.Extension) -> Int {
   var pose = Pose { station }
   pose.extensions[brush] = extension
-  on_brush(brush, pose, fleet.parse(fleet.van).body, Position {})
+  on_brush(brush, pose, fleet.parse(fleet.two_mirror_van).body, Position {})
 }
 
 test "pressure starts where a brush meets the body, and grows as it presses in" {

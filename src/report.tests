@@ -75,7 +75,7 @@ test "a poll has just the collisions that a panel works out, for any vehicle and
 test "a collision changes nothing but its own line, through a stop and a new scan" {
   var bays = [300, 500, 0].map(x => {
     var bay = Gantry()
-    bay.admit(Frozen.of(fleet.parse(fleet.van)))
+    bay.admit(Frozen.of(fleet.parse(fleet.two_mirror_van)))
     bay.order_wash()
     bay.advance_to(99)
     bay.move_vehicle(Position { x })

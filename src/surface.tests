@@ -1,7 +1,7 @@
 import ./fleet { Sketch }
 
 test "a van's cells lie on its panels" {
-  van = fleet.parse(fleet.van)
+  van = fleet.parse(fleet.two_mirror_van)
   cells = trace(van)
   expect grid_size(van, :left) == (50, 20)
   expect Face.all.map(face => cells.count(cell => cell.face == face)) == [760, 760, 980, 340, 340]

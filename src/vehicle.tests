@@ -1,7 +1,7 @@
 import ./fleet { Sketch }
 
 test "sections follow each other, and a band of no width is a gap" {
-  van = parse("van-7", [
+  van = parse("van", [
     "section 1000 300:0 1100:1800",
     "fitting mirror 1100..1200 -1200..-950 1300..1600",
     "section 4000 2000:1901",
