@@ -8,8 +8,11 @@ const describe_one_mirror_van = "vehicle van-7\n{fleet.one_mirror_van}\nend\n"
 const describe_two_mirror_van = "vehicle two-mirrors\n{fleet.two_mirror_van}\nend\n"
 const every_map = "map left\nmap right\nmap top\nmap front\nmap rear\n"
 
-fn with_server(scenario: fn()) {
-  scenarios.run(main, settings: ["--listen", "127.0.0.1:8090"], scenario)
+// With no speed, the server isn't given that option, and so runs at its default.
+fn with_server(speed: Speed? = none, scenario: fn()) {
+  var settings: List<Text> = ["--listen", "127.0.0.1:8090"]
+  if speed is some(times) { settings.append(["--speed", "{times}"]) }
+  scenarios.run(main, settings: settings, scenario)
 }
 
 // Sends text on the named connection, which stays open, and returns what arrives within a second.
@@ -113,7 +116,7 @@ test "a wash goes on after the panel that ordered it has hung up" with scenarios
 }
 
 test "--speed shortens a wash" with scenarios {
-  scenarios.run(main, settings: ["--listen", "127.0.0.1:8090", "--speed", "10"], () => {
+  with_server(speed: 10, () => {
     _ = send("a", "{describe_two_mirror_van}wash\n")
     wait(7500ms)
     expect send("a", "poll\n").starts_with("state washing\n")
@@ -161,7 +164,7 @@ test "after a move, only a scan restarts the wash" with scenarios {
 }
 
 test "a move that races a wash order never leaves the brushes on the old path" with scenarios {
-  scenarios.run(main, settings: ["--listen", "127.0.0.1:8090", "--speed", "10"], () => {
+  with_server(speed: 10, () => {
     _ = send("a", describe_two_mirror_van)
     orders = ["wash\n", "move 0 200\n"]
     _ = simulate(only: [], () => tasks.map_index(2, i => send("panel-{i}", orders[i])))
@@ -198,12 +201,12 @@ test "a stopped wash keeps its jets off and its maps, whatever is ordered" with 
 fn poll_next_tick(edit clock: Int) -> Poll {
   clock += 500
   wait(Duration.from_ms(clock - checkpoint().at))
-  panel.read_poll(send("a", "poll\n"))
+  poll_now()
 }
 
 // Follows a scan and a wash tick by tick, until it's done or the arch has washed up to `stop_x`.
 fn follow(edit watcher: Panel, edit clock: Int, stop_x: Int) -> Poll {
-  var poll = panel.read_poll(send("a", "poll\n"))
+  var poll = poll_now()
   while poll.state != "done" and not (poll.state == "washing" and poll.arch >= stop_x) {
     next = poll_next_tick(edit clock)
     watcher.watch(poll, next)
@@ -264,45 +267,35 @@ fn wash_one_mirror_van_to(x: Int) -> Int {
   }
 }
 
-// Gives orders that have to succeed, and returns what a poll then has between `cells` and `ok`.
-fn collisions_after(orders: Str) -> Text {
-  reply = send("a", "{orders}poll\n")
-  expect reply.starts_with("{"ok\n".repeat(orders.count("\n"))}state ")
-  from_cells = reply.cut_text("\ncells ").1 else panic("the poll has no cells")
-  from_cells.cut('\n').1?.strip_suffix("ok\n") else panic("the poll has no end")
-}
-
-fn current_state() -> Text { panel.read_poll(send("a", "poll\n")).state }
-
-const mirror_hit = "collision 1 mirror hit\n"
-const mirror_near = "collision 1 mirror near\n"
+const mirror_hit = "collision 1 mirror hit"
+const mirror_near = "collision 1 mirror near"
 
 test "a collision stays in the poll until the vehicle leaves" with scenarios {
   with_server(() => {
     _ = wash_one_mirror_van_to(1700)
-    expect collisions_after("move 500 0\n") == mirror_hit
+    expect poll_after("move 500 0\n").collisions == [mirror_hit]
 
     for (orders, state) in [("", "stopped"), ("scan\n", "done"), ("wash\n", "done")] {
-      expect collisions_after(orders) == mirror_hit
+      expect poll_after(orders).collisions == [mirror_hit]
       for _ in 0..12 {
         wait(10s)
-        expect collisions_after("") == mirror_hit
+        expect poll_now().collisions == [mirror_hit]
       }
 
-      expect current_state() == state
+      expect poll_now().state == state
     }
 
     expect send("a", "leave\n{describe_one_mirror_van}") == "ok\nok\n"
-    expect collisions_after("") == ""
+    expect poll_now().collisions == []
   })
 }
 
 test "a move is judged where it ends, and faces that only touch don't overlap" with scenarios {
-  (x, expected) =
-    each((250, ""), (251, mirror_near), (400, mirror_near), (401, mirror_hit), (5000, ""))
+  (x, expected): (Int, List<Text>) =
+    each((250, []), (251, [mirror_near]), (400, [mirror_near]), (401, [mirror_hit]), (5000, []))
   with_server(() => {
     _ = wash_one_mirror_van_to(1700)
-    expect collisions_after("move {x} 0\n") == expected
+    expect poll_after("move {x} 0\n").collisions == expected
   })
 }
 
@@ -310,8 +303,8 @@ test "near can become hit, but never the reverse" with scenarios {
   with_server(() => {
     _ = wash_one_mirror_van_to(1700)
     polls = move_in_one_tick([(300, 0), (500, 0), (300, 0), (0, 0)])
-    expect polls[0].collisions == ["collision 1 mirror near"]
-    for poll in polls[1..] { expect poll.collisions == ["collision 1 mirror hit"] }
+    expect polls[0].collisions == [mirror_near]
+    for poll in polls[1..] { expect poll.collisions == [mirror_hit] }
   })
 }
 
@@ -320,31 +313,32 @@ test "collisions come in the order of the description's fittings" with scenarios
     _ = wash_one_mirror_van_to(2200)
     polls = move_in_one_tick([(-500, 0), (800, 0)])
     expect polls[0].collisions == ["collision 2 beacon hit"]
-    expect polls[1].collisions == ["collision 1 mirror near", "collision 2 beacon hit"]
+    expect polls[1].collisions == [mirror_near, "collision 2 beacon hit"]
   })
 }
 
 test "nothing collides with brushes that are in, even across the frame" with scenarios {
   with_server(() => {
     _ = wash_one_mirror_van_to(1700)
-    expect collisions_after("move 0 0\n") == ""
+    expect poll_after("move 0 0\n").collisions == []
     wait(13s)
-    expect current_state() == "stopped"
-    expect collisions_after("move 500 0\n") == ""
-    expect collisions_after("move 500 -1400\n") == ""
+    expect poll_now().state == "stopped"
+    expect poll_after("move 500 0\n").collisions == []
+    expect poll_after("move 500 -1400\n").collisions == []
   })
 }
 
 test "a move is judged against brushes that are drawing back, as they then stand" with scenarios {
-  (ticks, extension, expected) = each((2, 1150, ""), (1, 1350, mirror_hit))
+  (ticks, extension, expected): (Int, Int, List<Text>) =
+    each((2, 1150, []), (1, 1350, [mirror_hit]))
   with_server(() => {
     clock = wash_one_mirror_van_to(1700)
-    expect collisions_after("move 0 0\n") == ""
+    expect poll_after("move 0 0\n").collisions == []
 
     // No poll comes between, so the move itself has to bring the brushes up to date.
     wait(Duration.from_ms(clock + 500 * ticks - checkpoint().at))
-    expect collisions_after("move 500 0\n") == expected
-    brushes = panel.read_poll(send("a", "poll\n")).brushes
+    expect poll_after("move 500 0\n").collisions == expected
+    brushes = poll_now().brushes
     expect (brushes[2].extension, brushes[3].extension) == (extension, extension)
   })
 }
@@ -354,7 +348,7 @@ test "of several panels' moves at once, the worst collision is kept" with scenar
     _ = wash_one_mirror_van_to(1700)
     orders = ["move 300 0\n", "move 500 0\n", "move 0 0\n"]
     _ = simulate(only: [], () => tasks.map_index(3, i => send("panel-{i}", orders[i])))
-    expect collisions_after("") == mirror_hit
+    expect poll_now().collisions == [mirror_hit]
   })
 }
 
@@ -362,8 +356,14 @@ test "of several panels' moves at once, the worst collision is kept" with scenar
 fn poll_after(orders: Str) -> Poll {
   reply = send("a", "{orders}poll\n")
   expect reply.starts_with("{"ok\n".repeat(orders.count("\n"))}state ")
-  panel.read_poll(reply)
+
+  // Nothing but collisions comes after the count of cells.
+  poll = panel.read_poll(reply)
+  expect reply.ends_with("{poll.cells}\n{poll.collisions.map(line => "{line}\n").join("")}ok\n")
+  poll
 }
+
+fn poll_now() -> Poll { poll_after("") }
 
 test "faults are listed, replaced and repaired, even in an empty bay" with scenarios {
   with_server(() => {
@@ -384,7 +384,7 @@ test "faults are listed, replaced and repaired, even in an empty bay" with scena
 test "every brush can have both faults, and they come between the brushes and the cells"
     with scenarios {
   with_server(() => {
-    names = poll_after("").brushes.map(brush => "{brush.bank} {brush.slot}")
+    names = poll_now().brushes.map(brush => "{brush.bank} {brush.slot}")
     lines =
       names.flat_map(name => ["fault {name} jam at -1000000\n", "fault {name} clog at 1000000\n"])
     expect send("a", "{lines.reversed().join("")}{describe_two_mirror_van}") == "ok\n".repeat(49)
@@ -414,7 +414,7 @@ test "a fault or a repair that isn't well formed is a bad command" with scenario
   with_server(() => {
     reply = write_bytes("panel", "{line}\npoll\n", 1s)
     expect reply.bytes() == "error bad_command\n" and reply.is_closed()
-    expect poll_after("").faults == []
+    expect poll_now().faults == []
   })
 }
 
@@ -424,7 +424,7 @@ test "a repair is accepted during a scan, a wash and a stop, and changes nothing
     expect send("a", "{describe_two_mirror_van}repair top 0\nfault top 0 clog\nwash\n")
       == "ok\n".repeat(4)
     for state in ["scanning", "washing"] {
-      before = poll_after("")
+      before = poll_now()
       expect before.state == state and before.faults == ["fault top 0 clog"]
       expect poll_after("repair top 1\n") == before
       expect poll_after("repair top 0\n") == Poll { ..before, faults: [] }
@@ -440,6 +440,9 @@ test "a repair is accepted during a scan, a wash and a stop, and changes nothing
 fn counts(brushed: Int, jetted: Int, missed: Int) -> Text {
   "cells brushed {brushed} jetted {jetted} missed {missed}"
 }
+
+// What a wash with no faults leaves on the one-mirror van.
+const sound_counts = counts(2256, 917, 7)
 
 // Parks README.md's van, gives the orders and then `wash`, and returns the time at which it began.
 fn wash_one_mirror_van_after(orders: Str) -> Int {
@@ -464,14 +467,14 @@ test "a clogged jet washes nothing, and its brush goes on" with scenarios {
   with_server(() => {
     var clock = wash_one_mirror_van_after("fault left 2 clog\n")
     expect polls_until(edit clock, "done").all(poll => not poll.brushes[2].is_jetting)
-    expect poll_after("").cells == counts(2256, 780, 144)
+    expect poll_now().cells == counts(2256, 780, 144)
   })
 }
 
 test "a clog turns just its own jet off, at once" with scenarios {
   with_server(() => {
     _ = wash_one_mirror_van_to(1200)
-    var expected = poll_after("")
+    var expected = poll_now()
     expect expected.brushes[2].is_jetting and expected.brushes[3].is_jetting
 
     expected.brushes[2].is_jetting = false
@@ -484,12 +487,12 @@ test "a wash goes on without a brush that is jammed in, whose jet still works" w
   with_server(() => {
     var clock = wash_one_mirror_van_after("fault left 2 jam\n")
     expect polls_until(edit clock, "done").all(poll => poll.brushes[2].extension == 0)
-    expect poll_after("").cells == counts(2085, 780, 315)
+    expect poll_now().cells == counts(2085, 780, 315)
     expect poll_after("leave\n").faults == ["fault left 2 jam"]
 
     clock = wash_one_mirror_van_after("move 0 -300\n")
     _ = polls_until(edit clock, "done")
-    expect poll_after("").cells == counts(2125, 978, 77)
+    expect poll_now().cells == counts(2125, 978, 77)
   })
 }
 
@@ -508,7 +511,7 @@ test "brushes jam as they draw back, and each one stays until it's repaired" wit
     expect poll.state == "retracting" and poll.extensions().sum() == 2 * 1350
     expect polls_until(edit clock, "jammed").map(later => later.extensions().sum() - 1350)
       == [1150, 950, 750, 550, 350, 150, 0]
-    expect poll_after("").brushes[3].extension == 1350
+    expect poll_now().brushes[3].extension == 1350
   })
 }
 
@@ -518,7 +521,7 @@ test "a clog that waits leaves the front jetted, and the rear missed" with scena
     close("a")
 
     wait(90s)
-    poll = poll_after("")
+    poll = poll_now()
     expect poll.state == "done" and poll.cells == counts(2256, 867, 57)
     expect send("a", "map front\n").count("X") == 0 and send("a", "map rear\n").count("X") == 50
   })
@@ -532,13 +535,13 @@ test "a scan sets off no fault, and one that strikes a brush that is in stops no
     expect waiting.all(poll => poll.faults == ["fault left 2 jam at -2000"])
 
     _ = polls_until(edit clock, "done")
-    poll = poll_after("")
+    poll = poll_now()
     expect poll.faults == ["fault left 2 jam"] and poll.cells == counts(2085, 780, 315)
   })
 }
 
 test "a jam stops the wash at its place, at full speed and with nobody polling" with scenarios {
-  scenarios.run(main, settings: ["--listen", "127.0.0.1:8090", "--speed", "1000"], () => {
+  with_server(speed: 1000, () => {
     _ = wash_one_mirror_van_after("fault left 2 jam at 2950\n")
     wait(2s)
     reply = send("a", "poll\n")
@@ -559,7 +562,7 @@ test "a repaired brush retracts, and only a scan restarts the wash" with scenari
 
     expect send("a", "wash\nscan\n") == "error stopped\nok\n"
     _ = polls_until(edit clock, "done")
-    expect poll_after("").cells == counts(2256, 917, 7)
+    expect poll_now().cells == sound_counts
   })
 }
 
@@ -572,8 +575,8 @@ test "a move can press on a jammed brush, or carry a fitting into it" with scena
 
     wait(10s)
     expect send("a", "poll\n").contains("\nbrush left 2 1550 5000 off\n")
-    expect collisions_after("move 500 0\n") == mirror_hit
-    expect current_state() == "jammed"
+    expect poll_after("move 500 0\n").collisions == [mirror_hit]
+    expect poll_now().state == "jammed"
   })
 }
 
@@ -589,7 +592,7 @@ test "when a jam races a repair, the brush ends up either held or in" with scena
     // The panels' own polls show the order. Until the repair, the brush has a jam of either sort.
     (repaired, clogged) = (panel.read_poll(replies[1]), panel.read_poll(replies[2]))
     wait(13s)
-    poll = poll_after("")
+    poll = poll_now()
     has_clog = poll.faults.has("fault left 2 clog")
     if repaired.state == "washing" {
       expect poll.state == "jammed" and poll.extensions().sum() == 1610
@@ -619,7 +622,7 @@ test "faults that are repaired during the scan leave a sound wash" with scenario
     repaired = poll_after("repair left 2\n")
     expect repaired.state == "scanning" and repaired.faults == []
     expect polls_until(edit clock, "done") == sound[ticks..]
-    expect poll_after("").cells == counts(2256, 917, 7)
+    expect poll_now().cells == sound_counts
   })
 }
 
@@ -657,14 +660,14 @@ test "a brush that is freed ahead of the nose washes as a sound one does" with s
     var (began, clock) = repair_one_mirror_van_at(x, "fault left 2 jam\n")
     _ = wash_on_to(edit clock, 3000)
     expect send("a", "poll\n").contains("\nbrush left 2 1610 3000 off\n")
-    expect poll_at_end(began).cells == counts(2256, 917, 7)
+    expect poll_at_end(began).cells == sound_counts
   })
 }
 
 test "a brush that is freed beside the body goes out at full speed, up to its path" with scenarios {
   with_server(() => {
     var (_, clock) = repair_one_mirror_van_at(500, "fault left 2 jam\n")
-    expect poll_after("").brushes[2].extension == 0
+    expect poll_now().brushes[2].extension == 0
 
     // Its path keeps to 1150 until it has passed the mirror.
     expect polls_until(edit clock, "done")[..14].map(poll => poll.brushes[2].extension)
@@ -676,10 +679,10 @@ test "a brush that is freed past the tail stays in" with scenarios {
   x = each(6000, 7500)
   with_server(() => {
     var (_, clock) = repair_one_mirror_van_at(x, "fault left 2 jam\n")
-    polls = [poll_after("")] + polls_until(edit clock, "done")
+    polls = [poll_now()] + polls_until(edit clock, "done")
     expect polls.all(poll => poll.faults == [] and poll.brushes[2].extension == 0)
 
-    poll = poll_after("")
+    poll = poll_now()
     expect poll.arch == 8000 and poll.cells == counts(2085, 780, 315)
   })
 }
@@ -696,7 +699,7 @@ test "a jet that is cleared washes the rear, and the front stays missed" with sc
 test "a jet that is cleared works again from the next tick" with scenarios {
   with_server(() => {
     var (_, clock) = repair_one_mirror_van_at(1200, "fault left 2 clog\n")
-    expect not poll_after("").brushes[2].is_jetting
+    expect not poll_now().brushes[2].is_jetting
     expect poll_next_tick(edit clock).brushes[2].is_jetting
   })
 }
@@ -706,7 +709,7 @@ test "a waiting fault that is repaired never strikes" with scenarios {
   with_server(() => {
     (began, _) = repair_one_mirror_van_at(x, "fault left 2 jam at 2950\n")
     poll = poll_at_end(began)
-    expect poll.faults == [] and poll.cells == counts(2256, 917, 7)
+    expect poll.faults == [] and poll.cells == sound_counts
   })
 }
 
@@ -746,7 +749,7 @@ test "a freed brush that jams on its way out stops the wash, unless it's still i
       == "washing"
 
     _ = polls_until(edit clock, "jammed")
-    poll = poll_after("")
+    poll = poll_now()
     expect poll.arch == 2200 and poll.brushes[2].extension == 400
   })
 }
@@ -768,8 +771,8 @@ test "a panel may wait silently for ten minutes, and is then told why it's cut o
   with_server(() => {
     _ = wash_one_mirror_van_after("")
     expect stays_quiet("a", "", 590s)
-    poll = poll_after("")
-    expect poll.state == "done" and poll.cells == counts(2256, 917, 7)
+    poll = poll_now()
+    expect poll.state == "done" and poll.cells == sound_counts
 
     expect_timeout("a", checkpoint().at + 600_000)
     expect send("b", "poll\n").starts_with("state done\nvehicle van-7 0 0\n")
@@ -823,8 +826,8 @@ test "however requests are split and paced, a panel is cut off just when it's la
   messages: [Message; 17],
   packets: [Packet; 8],
 ) with scenarios {
-  speed = each("1", "1000")
-  scenarios.run(main, settings: ["--listen", "127.0.0.1:8090", "--speed", speed], () => {
+  speed = each(1, 1000)
+  with_server(speed: speed, () => {
     var clock = checkpoint().at, due = clock + 600_000, next = 0, begun = 0
     for packet in packets {
       clock += 7000 * if begun == 0 { packet.silence else packet.pause } else { packet.pause }
@@ -889,7 +892,7 @@ test "a blank line between requests gets no reply" with scenarios {
 test "the ten minutes start again from a blank line" with scenarios {
   with_server(() => {
     for _ in 0..2 { expect stays_quiet("a", "\n", 9m) }
-    expect current_state() == "empty"
+    expect poll_now().state == "empty"
   })
 }
 
@@ -906,8 +909,8 @@ test "a blank line in a description is passed over, but has a line number" with 
 
     expect send("a", "{spaced}wash\n") == "ok\nok\n"
     wait(81s)
-    poll = poll_after("")
-    expect poll.state == "done" and poll.cells == counts(2256, 917, 7)
+    poll = poll_now()
+    expect poll.state == "done" and poll.cells == sound_counts
   })
 }
 
@@ -950,10 +953,10 @@ test "the tick that ends a wash strikes a fault, and doesn't leave it for the ne
   x = each(7901, 8000)
   with_server(() => {
     poll = poll_at_end(wash_one_mirror_van_after("fault left 2 jam at {x}\n"))
-    expect poll.faults == ["fault left 2 jam"] and poll.cells == counts(2256, 917, 7)
+    expect poll.faults == ["fault left 2 jam"] and poll.cells == sound_counts
 
     expect wash_bus_until("done").all(seen => seen.brushes[2].extension == 0)
-    last = poll_after("")
+    last = poll_now()
     expect last.arch == 15_000 and last.cells == counts(9240, 1956, 100)
   })
 }
@@ -965,10 +968,10 @@ test "a fault beyond a wash's last place goes on waiting, and so does one sent w
     waiting: List<Text> = ["fault left 2 jam at 8001", "fault top 0 clog at 8000"]
     expect poll_after("fault top 0 clog at 8000\n").faults == waiting
     wait(10s)
-    expect poll_after("").faults == waiting
+    expect poll_now().faults == waiting
 
     _ = wash_bus_until("jammed")
-    poll = poll_after("")
+    poll = poll_now()
     expect poll.arch == 8100 and poll.faults == ["fault left 2 jam", "fault top 0 clog"]
   })
 }
