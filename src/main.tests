@@ -3,9 +3,11 @@ import tasks
 import server/scenarios { checkpoint, close, send_sigterm, wait, write_bytes }
 import ./fleet { Parking, Sketch }
 import ./panel { Panel, Poll }
+import ./session {
+  Wash, counts, describe_one_mirror_van, describe_two_mirror_van, move_in_one_tick, poll_after,
+  poll_now, send, sound_counts, start_wash, stays_quiet, wash_to,
+}
 
-const describe_one_mirror_van = "vehicle van-7\n{fleet.one_mirror_van}\nend\n"
-const describe_two_mirror_van = "vehicle two-mirrors\n{fleet.two_mirror_van}\nend\n"
 const every_map = "map left\nmap right\nmap top\nmap front\nmap rear\n"
 
 // With no speed, the server isn't given that option, and so runs at its default.
@@ -13,11 +15,6 @@ fn with_server(speed: Speed? = none, scenario: fn()) {
   var settings: List<Text> = ["--listen", "127.0.0.1:8090"]
   if speed is some(times) { settings.append(["--speed", "{times}"]) }
   scenarios.run(main, settings: settings, scenario)
-}
-
-// Sends text on the named connection, which stays open, and returns what arrives within a second.
-fn send(connection: Str, text: Str) -> Text {
-  write_bytes(connection, text, 1s).bytes().utf8_lossy()
 }
 
 test "an empty bay has the arch at home and every brush retracted" with scenarios {
@@ -117,7 +114,7 @@ test "a wash goes on after the panel that ordered it has hung up" with scenarios
 
 test "--speed shortens a wash" with scenarios {
   with_server(speed: 10, () => {
-    _ = send("a", "{describe_two_mirror_van}wash\n")
+    _ = start_wash(describe_two_mirror_van)
     wait(7500ms)
     expect send("a", "poll\n").starts_with("state washing\n")
     wait(1s)
@@ -135,7 +132,7 @@ test "of several panels that order a wash at once, one starts it" with scenarios
 
 test "a jet stands in for the brush at a mirror, and a new wash starts a new map" with scenarios {
   with_server(() => {
-    _ = send("a", "{describe_two_mirror_van}wash\n")
+    _ = start_wash(describe_two_mirror_van)
     wait(47500ms)
     expect send("a", "poll\n").contains("\nbrush left 2 1150 0 on\n")
 
@@ -149,7 +146,7 @@ test "a jet stands in for the brush at a mirror, and a new wash starts a new map
 
 test "after a move, only a scan restarts the wash" with scenarios {
   with_server(() => {
-    _ = send("a", "{describe_two_mirror_van}wash\n")
+    _ = start_wash(describe_two_mirror_van)
     wait(55s)
     expect send("b", "move 120 -30\npoll\n")
       .starts_with("ok\nstate retracting\nvehicle two-mirrors 120 -30\n")
@@ -178,7 +175,7 @@ test "a move that races a wash order never leaves the brushes on the old path" w
 
 test "a stopped wash keeps its jets off and its maps, whatever is ordered" with scenarios {
   with_server(() => {
-    _ = send("a", "{describe_two_mirror_van}wash\n")
+    _ = start_wash(describe_two_mirror_van)
     wait(47500ms)
 
     // All of these arrive in one tick, so the move has to come after that tick's washing.
@@ -197,18 +194,11 @@ test "a stopped wash keeps its jets off and its maps, whatever is ordered" with 
   })
 }
 
-// Polls in the tick that comes after the one at `clock`, in milliseconds.
-fn poll_next_tick(edit clock: Int) -> Poll {
-  clock += 500
-  wait(Duration.from_ms(clock - checkpoint().at))
-  poll_now()
-}
-
 // Follows a scan and a wash tick by tick, until it's done or the arch has washed up to `stop_x`.
-fn follow(edit watcher: Panel, edit clock: Int, stop_x: Int) -> Poll {
+fn follow(edit watcher: Panel, edit wash: Wash, stop_x: Int) -> Poll {
   var poll = poll_now()
   while poll.state != "done" and not (poll.state == "washing" and poll.arch >= stop_x) {
-    next = poll_next_tick(edit clock)
+    next = wash.poll_next_tick()
     watcher.watch(poll, next)
     poll = next
   }
@@ -218,13 +208,6 @@ fn follow(edit watcher: Panel, edit clock: Int, stop_x: Int) -> Poll {
   poll
 }
 
-// Returns a poll from after each move. They're sent together, so that no tick comes between them.
-fn move_in_one_tick(places: [(Int, Int)]) -> List<Poll> {
-  reply = send("a", places.map(((x, y)) => "move {x} {y}\npoll\n").join(""))
-  expect reply.count("ok\n") == 2 * places.size
-  reply.split_text("ok\n").filter(part => part != "").map(part => panel.read_poll(part))
-}
-
 test "a panel that watches any vehicle's wash sees the rules kept, and draws the same maps" (
   sketch: Sketch,
   first: Parking,
@@ -232,17 +215,16 @@ test "a panel that watches any vehicle's wash sees the rules kept, and draws the
   distance: u16,
 ) with scenarios {
   with_server(() => {
-    var watcher = Panel(sketch.body(), sketch.marked()), clock = checkpoint().at
+    var watcher = Panel(sketch.body(), sketch.marked())
     (from, to) = (first.position(), second.position())
-    expect send("a", "vehicle odd\n{sketch.description()}\nend\nmove {from.x} {from.y}\nwash\n")
-      == "ok\nok\nok\n"
+    var wash = start_wash("vehicle odd\n{sketch.description()}\nend\n", "move {from.x} {from.y}\n")
 
-    var poll = follow(edit watcher, edit clock, Int(distance) % sketch.vehicle().length)
+    var poll = follow(edit watcher, edit wash, Int(distance) % sketch.vehicle().length)
     expect (poll.x, poll.y) == (from.x, from.y)
     watcher.watch_move(move_in_one_tick([(to.x, to.y)])[0])
 
     while poll.state != "stopped" {
-      next = poll_next_tick(edit clock)
+      next = wash.poll_next_tick()
       expect next.collisions == watcher.collision_lines()
       expect next.brushes.map(brush => (brush.extension, brush.is_jetting))
         == poll.brushes.map(brush => (max(brush.extension - 200, 0), false))
@@ -253,18 +235,8 @@ test "a panel that watches any vehicle's wash sees the rules kept, and draws the
     }
 
     expect send("a", "scan\n") == "ok\n"
-    expect follow(edit watcher, edit clock, 30_000).state == "done"
+    expect follow(edit watcher, edit wash, 30_000).state == "done"
   })
-}
-
-// Washes the van until the arch is at `x`, and returns the time of that tick.
-fn wash_one_mirror_van_to(x: Int) -> Int {
-  var clock = checkpoint().at
-  expect send("a", "{describe_one_mirror_van}wash\n") == "ok\nok\n"
-  loop {
-    poll = poll_next_tick(edit clock)
-    if poll.state == "washing" and poll.arch == x { return clock }
-  }
 }
 
 const mirror_hit = "collision 1 mirror hit"
@@ -272,7 +244,7 @@ const mirror_near = "collision 1 mirror near"
 
 test "a collision stays in the poll until the vehicle leaves" with scenarios {
   with_server(() => {
-    _ = wash_one_mirror_van_to(1700)
+    _ = wash_to(1700, describe_one_mirror_van)
     expect poll_after("move 500 0\n").collisions == [mirror_hit]
 
     for (orders, state) in [("", "stopped"), ("scan\n", "done"), ("wash\n", "done")] {
@@ -294,14 +266,14 @@ test "a move is judged where it ends, and faces that only touch don't overlap" w
   (x, expected): (Int, List<Text>) =
     each((250, []), (251, [mirror_near]), (400, [mirror_near]), (401, [mirror_hit]), (5000, []))
   with_server(() => {
-    _ = wash_one_mirror_van_to(1700)
+    _ = wash_to(1700, describe_one_mirror_van)
     expect poll_after("move {x} 0\n").collisions == expected
   })
 }
 
 test "near can become hit, but never the reverse" with scenarios {
   with_server(() => {
-    _ = wash_one_mirror_van_to(1700)
+    _ = wash_to(1700, describe_one_mirror_van)
     polls = move_in_one_tick([(300, 0), (500, 0), (300, 0), (0, 0)])
     expect polls[0].collisions == [mirror_near]
     for poll in polls[1..] { expect poll.collisions == [mirror_hit] }
@@ -310,7 +282,7 @@ test "near can become hit, but never the reverse" with scenarios {
 
 test "collisions come in the order of the description's fittings" with scenarios {
   with_server(() => {
-    _ = wash_one_mirror_van_to(2200)
+    _ = wash_to(2200, describe_one_mirror_van)
     polls = move_in_one_tick([(-500, 0), (800, 0)])
     expect polls[0].collisions == ["collision 2 beacon hit"]
     expect polls[1].collisions == [mirror_near, "collision 2 beacon hit"]
@@ -319,7 +291,7 @@ test "collisions come in the order of the description's fittings" with scenarios
 
 test "nothing collides with brushes that are in, even across the frame" with scenarios {
   with_server(() => {
-    _ = wash_one_mirror_van_to(1700)
+    _ = wash_to(1700, describe_one_mirror_van)
     expect poll_after("move 0 0\n").collisions == []
     wait(13s)
     expect poll_now().state == "stopped"
@@ -332,11 +304,11 @@ test "a move is judged against brushes that are drawing back, as they then stand
   (ticks, extension, expected): (Int, Int, List<Text>) =
     each((2, 1150, []), (1, 1350, [mirror_hit]))
   with_server(() => {
-    clock = wash_one_mirror_van_to(1700)
+    var wash = wash_to(1700, describe_one_mirror_van)
     expect poll_after("move 0 0\n").collisions == []
 
     // No poll comes between, so the move itself has to bring the brushes up to date.
-    wait(Duration.from_ms(clock + 500 * ticks - checkpoint().at))
+    wash.wait_ticks(ticks)
     expect poll_after("move 500 0\n").collisions == expected
     brushes = poll_now().brushes
     expect (brushes[2].extension, brushes[3].extension) == (extension, extension)
@@ -345,25 +317,12 @@ test "a move is judged against brushes that are drawing back, as they then stand
 
 test "of several panels' moves at once, the worst collision is kept" with scenarios {
   with_server(() => {
-    _ = wash_one_mirror_van_to(1700)
+    _ = wash_to(1700, describe_one_mirror_van)
     orders = ["move 300 0\n", "move 500 0\n", "move 0 0\n"]
     _ = simulate(only: [], () => tasks.map_index(3, i => send("panel-{i}", orders[i])))
     expect poll_now().collisions == [mirror_hit]
   })
 }
-
-// Gives orders that have to succeed, and returns the poll that comes in the same tick.
-fn poll_after(orders: Str) -> Poll {
-  reply = send("a", "{orders}poll\n")
-  expect reply.starts_with("{"ok\n".repeat(orders.count("\n"))}state ")
-
-  // Nothing but collisions comes after the count of cells.
-  poll = panel.read_poll(reply)
-  expect reply.ends_with("{poll.cells}\n{poll.collisions.map(line => "{line}\n").join("")}ok\n")
-  poll
-}
-
-fn poll_now() -> Poll { poll_after("") }
 
 test "faults are listed, replaced and repaired, even in an empty bay" with scenarios {
   with_server(() => {
@@ -437,43 +396,17 @@ test "a repair is accepted during a scan, a wash and a stop, and changes nothing
   })
 }
 
-fn counts(brushed: Int, jetted: Int, missed: Int) -> Text {
-  "cells brushed {brushed} jetted {jetted} missed {missed}"
-}
-
-// What a wash with no faults leaves on the one-mirror van.
-const sound_counts = counts(2256, 917, 7)
-
-// Parks README.md's van, gives the orders and then `wash`, and returns the time at which it began.
-fn wash_one_mirror_van_after(orders: Str) -> Int {
-  clock = checkpoint().at
-  expect send("a", "{describe_one_mirror_van}{orders}wash\n")
-    == "ok\n".repeat(orders.count("\n") + 2)
-  clock
-}
-
-// Polls in every tick, up to the first one that has this state.
-fn polls_until(edit clock: Int, state: Str) -> List<Poll> {
-  var polls = List<Poll>()
-  loop {
-    poll = poll_next_tick(edit clock)
-    polls.push(poll)
-    if poll.state == state { return polls }
-    expect polls.size < 300
-  }
-}
-
 test "a clogged jet washes nothing, and its brush goes on" with scenarios {
   with_server(() => {
-    var clock = wash_one_mirror_van_after("fault left 2 clog\n")
-    expect polls_until(edit clock, "done").all(poll => not poll.brushes[2].is_jetting)
+    var wash = start_wash(describe_one_mirror_van, "fault left 2 clog\n")
+    expect wash.polls_until("done").all(poll => not poll.brushes[2].is_jetting)
     expect poll_now().cells == counts(2256, 780, 144)
   })
 }
 
 test "a clog turns just its own jet off, at once" with scenarios {
   with_server(() => {
-    _ = wash_one_mirror_van_to(1200)
+    _ = wash_to(1200, describe_one_mirror_van)
     var expected = poll_now()
     expect expected.brushes[2].is_jetting and expected.brushes[3].is_jetting
 
@@ -485,31 +418,29 @@ test "a clog turns just its own jet off, at once" with scenarios {
 
 test "a wash goes on without a brush that is jammed in, whose jet still works" with scenarios {
   with_server(() => {
-    var clock = wash_one_mirror_van_after("fault left 2 jam\n")
-    expect polls_until(edit clock, "done").all(poll => poll.brushes[2].extension == 0)
+    var wash = start_wash(describe_one_mirror_van, "fault left 2 jam\n")
+    expect wash.polls_until("done").all(poll => poll.brushes[2].extension == 0)
     expect poll_now().cells == counts(2085, 780, 315)
     expect poll_after("leave\n").faults == ["fault left 2 jam"]
 
-    clock = wash_one_mirror_van_after("move 0 -300\n")
-    _ = polls_until(edit clock, "done")
+    wash = start_wash(describe_one_mirror_van, "move 0 -300\n")
+    _ = wash.polls_until("done")
     expect poll_now().cells == counts(2125, 978, 77)
   })
 }
 
-fn Poll.extensions(self) -> List<Int> { @brushes.map(brush => brush.extension) }
-
 test "brushes jam as they draw back, and each one stays until it's repaired" with scenarios {
   with_server(() => {
-    var clock = wash_one_mirror_van_to(1700)
+    var wash = wash_to(1700, describe_one_mirror_van)
     _ = poll_after("move 0 0\n")
-    _ = poll_next_tick(edit clock)
+    _ = wash.poll_next_tick()
     reply = send("a", "fault left 2 jam\nfault left 3 jam\nscan\npoll\n")
     expect reply.starts_with("ok\nok\nerror jammed\nstate retracting\n")
-    expect polls_until(edit clock, "jammed").all(poll => poll.extensions()[2..4] == [1350, 1350])
+    expect wash.polls_until("jammed").all(poll => poll.extensions()[2..4] == [1350, 1350])
 
     poll = poll_after("repair left 2\n")
     expect poll.state == "retracting" and poll.extensions().sum() == 2 * 1350
-    expect polls_until(edit clock, "jammed").map(later => later.extensions().sum() - 1350)
+    expect wash.polls_until("jammed").map(later => later.extensions().sum() - 1350)
       == [1150, 950, 750, 550, 350, 150, 0]
     expect poll_now().brushes[3].extension == 1350
   })
@@ -517,7 +448,7 @@ test "brushes jam as they draw back, and each one stays until it's repaired" wit
 
 test "a clog that waits leaves the front jetted, and the rear missed" with scenarios {
   with_server(() => {
-    _ = wash_one_mirror_van_after("fault left 2 clog at 3000\n")
+    _ = start_wash(describe_one_mirror_van, "fault left 2 clog at 3000\n")
     close("a")
 
     wait(90s)
@@ -530,11 +461,11 @@ test "a clog that waits leaves the front jetted, and the rear missed" with scena
 test "a scan sets off no fault, and one that strikes a brush that is in stops nothing"
     with scenarios {
   with_server(() => {
-    var clock = wash_one_mirror_van_after("fault left 2 jam at -2000\n")
-    waiting = polls_until(edit clock, "washing")
+    var wash = start_wash(describe_one_mirror_van, "fault left 2 jam at -2000\n")
+    waiting = wash.polls_until("washing")
     expect waiting.all(poll => poll.faults == ["fault left 2 jam at -2000"])
 
-    _ = polls_until(edit clock, "done")
+    _ = wash.polls_until("done")
     poll = poll_now()
     expect poll.faults == ["fault left 2 jam"] and poll.cells == counts(2085, 780, 315)
   })
@@ -542,7 +473,7 @@ test "a scan sets off no fault, and one that strikes a brush that is in stops no
 
 test "a jam stops the wash at its place, at full speed and with nobody polling" with scenarios {
   with_server(speed: 1000, () => {
-    _ = wash_one_mirror_van_after("fault left 2 jam at 2950\n")
+    _ = start_wash(describe_one_mirror_van, "fault left 2 jam at 2950\n")
     wait(2s)
     reply = send("a", "poll\n")
     expect reply.starts_with("state jammed\nvehicle van-7 0 0\narch 3000\n")
@@ -554,22 +485,22 @@ test "a jam stops the wash at its place, at full speed and with nobody polling" 
 
 test "a repaired brush retracts, and only a scan restarts the wash" with scenarios {
   with_server(() => {
-    var clock = wash_one_mirror_van_after("fault left 2 jam at 2950\n")
-    _ = polls_until(edit clock, "jammed")
-    polls = [poll_after("repair left 2\n")] + polls_until(edit clock, "stopped")
+    var wash = start_wash(describe_one_mirror_van, "fault left 2 jam at 2950\n")
+    _ = wash.polls_until("jammed")
+    polls = [poll_after("repair left 2\n")] + wash.polls_until("stopped")
     expect polls.size == 10 and polls[..9].all(poll => poll.state == "retracting")
     expect polls.all(poll => poll.faults == [] and poll.cells == counts(1200, 557, 1423))
 
     expect send("a", "wash\nscan\n") == "error stopped\nok\n"
-    _ = polls_until(edit clock, "done")
+    _ = wash.polls_until("done")
     expect poll_now().cells == sound_counts
   })
 }
 
 test "a move can press on a jammed brush, or carry a fitting into it" with scenarios {
   with_server(() => {
-    var clock = wash_one_mirror_van_after("fault left 2 jam at 1700\n")
-    _ = polls_until(edit clock, "jammed")
+    var wash = start_wash(describe_one_mirror_van, "fault left 2 jam at 1700\n")
+    _ = wash.polls_until("jammed")
     expect send("a", "poll\n").contains("\nbrush left 2 1550 0 off\n")
     expect send("a", "move 0 -100\npoll\n").contains("\nbrush left 2 1550 5000 off\n")
 
@@ -582,7 +513,7 @@ test "a move can press on a jammed brush, or carry a fitting into it" with scena
 
 test "when a jam races a repair, the brush ends up either held or in" with scenarios {
   with_server(() => {
-    _ = wash_one_mirror_van_to(3000)
+    _ = wash_to(3000, describe_one_mirror_van)
     _ = poll_after("fault left 2 jam at 7000\n")
     orders = ["fault left 2 jam\n", "repair left 2\n", "fault left 2 clog\n"]
     replies =
@@ -611,66 +542,45 @@ test "faults that are repaired during the scan leave a sound wash" with scenario
   ticks = each(0, 24, 46)
   var sound = List<Poll>()
   with_server(() => {
-    var clock = wash_one_mirror_van_after("")
-    sound = polls_until(edit clock, "done")
+    var wash = start_wash(describe_one_mirror_van)
+    sound = wash.polls_until("done")
   })
 
   with_server(() => {
-    var clock = wash_one_mirror_van_after("fault left 2 jam\nfault left 2 clog\n")
-    for _ in 0..ticks { expect poll_next_tick(edit clock).faults.size == 2 }
+    var wash = start_wash(describe_one_mirror_van, "fault left 2 jam\nfault left 2 clog\n")
+    for _ in 0..ticks { expect wash.poll_next_tick().faults.size == 2 }
 
     repaired = poll_after("repair left 2\n")
     expect repaired.state == "scanning" and repaired.faults == []
-    expect polls_until(edit clock, "done") == sound[ticks..]
+    expect wash.polls_until("done") == sound[ticks..]
     expect poll_now().cells == sound_counts
   })
 }
 
-// Polls in every tick, up to the one in which a wash has the arch at `x`.
-fn wash_on_to(edit clock: Int, x: Int) -> Poll {
-  loop {
-    poll = poll_next_tick(edit clock)
-    if poll.state == "washing" and poll.arch == x { return poll }
-    expect poll.state is "scanning" | "washing"
-  }
-}
-
-// Lets a wash of README.md's van go on, and returns the poll from the tick that ends a sound one.
-fn poll_at_end(began: Int) -> Poll {
-  var clock = began + 80_000
-  expect poll_next_tick(edit clock).state == "washing"
-  poll = poll_next_tick(edit clock)
-  expect poll.state == "done" and poll.arch == 8000
-  poll
-}
-
-// Washes that van with these faults, and gives the repairs with the arch at `x`. Returns the time
-// at which the wash began, and the time of the repairs.
-fn repair_one_mirror_van_at(x: Int, faults: Str, repairs: Str = "repair left 2\n") -> (Int, Int) {
-  began = wash_one_mirror_van_after(faults)
-  var clock = began
-  _ = wash_on_to(edit clock, x)
+// Washes the van with these faults, and gives the repairs with the arch at `x`.
+fn repair_one_mirror_van_at(x: Int, faults: Str, repairs: Str = "repair left 2\n") -> Wash {
+  wash = wash_to(x, describe_one_mirror_van, faults)
   expect poll_after(repairs).state == "washing"
-  (began, clock)
+  wash
 }
 
 test "a brush that is freed ahead of the nose washes as a sound one does" with scenarios {
   x = each(-3500, -2000)
   with_server(() => {
-    var (began, clock) = repair_one_mirror_van_at(x, "fault left 2 jam\n")
-    _ = wash_on_to(edit clock, 3000)
+    var wash = repair_one_mirror_van_at(x, "fault left 2 jam\n")
+    wash.go_on_to(3000)
     expect send("a", "poll\n").contains("\nbrush left 2 1610 3000 off\n")
-    expect poll_at_end(began).cells == sound_counts
+    expect wash.poll_at_van_end().cells == sound_counts
   })
 }
 
 test "a brush that is freed beside the body goes out at full speed, up to its path" with scenarios {
   with_server(() => {
-    var (_, clock) = repair_one_mirror_van_at(500, "fault left 2 jam\n")
+    var wash = repair_one_mirror_van_at(500, "fault left 2 jam\n")
     expect poll_now().brushes[2].extension == 0
 
     // Its path keeps to 1150 until it has passed the mirror.
-    expect polls_until(edit clock, "done")[..14].map(poll => poll.brushes[2].extension)
+    expect wash.polls_until("done")[..14].map(poll => poll.brushes[2].extension)
       == [200, 400, 600, 800, 1000, 1150, 1150, 1150, 1150, 1150, 1350, 1550, 1610, 1610]
   })
 }
@@ -678,8 +588,8 @@ test "a brush that is freed beside the body goes out at full speed, up to its pa
 test "a brush that is freed past the tail stays in" with scenarios {
   x = each(6000, 7500)
   with_server(() => {
-    var (_, clock) = repair_one_mirror_van_at(x, "fault left 2 jam\n")
-    polls = [poll_now()] + polls_until(edit clock, "done")
+    var wash = repair_one_mirror_van_at(x, "fault left 2 jam\n")
+    polls = [poll_now()] + wash.polls_until("done")
     expect polls.all(poll => poll.faults == [] and poll.brushes[2].extension == 0)
 
     poll = poll_now()
@@ -690,25 +600,25 @@ test "a brush that is freed past the tail stays in" with scenarios {
 test "a jet that is cleared washes the rear, and the front stays missed" with scenarios {
   x = each(2000, 4000)
   with_server(() => {
-    (began, _) = repair_one_mirror_van_at(x, "fault left 2 clog\n")
-    expect poll_at_end(began).cells == counts(2256, 830, 94)
+    var wash = repair_one_mirror_van_at(x, "fault left 2 clog\n")
+    expect wash.poll_at_van_end().cells == counts(2256, 830, 94)
     expect send("a", "map front\n").count("X") == 50 and send("a", "map rear\n").count("X") == 0
   })
 }
 
 test "a jet that is cleared works again from the next tick" with scenarios {
   with_server(() => {
-    var (_, clock) = repair_one_mirror_van_at(1200, "fault left 2 clog\n")
+    var wash = repair_one_mirror_van_at(1200, "fault left 2 clog\n")
     expect not poll_now().brushes[2].is_jetting
-    expect poll_next_tick(edit clock).brushes[2].is_jetting
+    expect wash.poll_next_tick().brushes[2].is_jetting
   })
 }
 
 test "a waiting fault that is repaired never strikes" with scenarios {
   x = each(0, 2900)
   with_server(() => {
-    (began, _) = repair_one_mirror_van_at(x, "fault left 2 jam at 2950\n")
-    poll = poll_at_end(began)
+    var wash = repair_one_mirror_van_at(x, "fault left 2 jam at 2950\n")
+    poll = wash.poll_at_van_end()
     expect poll.faults == [] and poll.cells == sound_counts
   })
 }
@@ -716,12 +626,12 @@ test "a waiting fault that is repaired never strikes" with scenarios {
 test "a repair during a wash leaves another brush's fault" with scenarios {
   x = each(2000, 4000)
   with_server(() => {
-    (began, _) = repair_one_mirror_van_at(
+    var wash = repair_one_mirror_van_at(
       x,
       "fault left 2 clog\nfault right 2 clog\n",
       "repair left 2\nrepair top 0\n",
     )
-    poll = poll_at_end(began)
+    poll = wash.poll_at_van_end()
     expect poll.faults == ["fault right 2 clog"] and poll.cells == counts(2256, 730, 194)
   })
 }
@@ -729,35 +639,29 @@ test "a repair during a wash leaves another brush's fault" with scenarios {
 test "a brush that was repaired can jam later in the same wash" with scenarios {
   x = each(2000, 3000)
   with_server(() => {
-    var (_, clock) = repair_one_mirror_van_at(x, "fault left 2 clog\n")
+    var wash = repair_one_mirror_van_at(x, "fault left 2 clog\n")
     _ = poll_after("fault left 2 jam at 4000\n")
-    _ = polls_until(edit clock, "jammed")
+    _ = wash.polls_until("jammed")
     reply = send("a", "poll\n")
     expect reply.contains("\narch 4000\n") and reply.contains("\nbrush left 2 1610 3000 off\n")
     expect reply.contains("\n{counts(1730, 490, 960)}\n")
 
     expect poll_after("repair left 2\n").state == "retracting"
-    expect polls_until(edit clock, "stopped").all(poll => poll.cells == counts(1730, 490, 960))
+    expect wash.polls_until("stopped").all(poll => poll.cells == counts(1730, 490, 960))
     expect send("a", "wash\n") == "error stopped\n"
   })
 }
 
 test "a freed brush that jams on its way out stops the wash, unless it's still in" with scenarios {
   with_server(() => {
-    var (_, clock) = repair_one_mirror_van_at(2000, "fault left 2 jam\n")
+    var wash = repair_one_mirror_van_at(2000, "fault left 2 jam\n")
     expect poll_after("fault left 2 jam\nrepair left 2\nfault left 2 jam at 2200\n").state
       == "washing"
 
-    _ = polls_until(edit clock, "jammed")
+    _ = wash.polls_until("jammed")
     poll = poll_now()
     expect poll.arch == 2200 and poll.brushes[2].extension == 400
   })
-}
-
-// Sends text, and is true if no reply comes and the connection stays open for that long.
-fn stays_quiet(connection: Str, text: Str, time: Duration) -> Bool {
-  reply = write_bytes(connection, text, time)
-  reply.bytes().is_empty() and not reply.is_closed()
 }
 
 // Checks that the connection is told and closed within a second of `due`, in milliseconds.
@@ -769,7 +673,7 @@ fn expect_timeout(connection: Str, due: Int) {
 
 test "a panel may wait silently for ten minutes, and is then told why it's cut off" with scenarios {
   with_server(() => {
-    _ = wash_one_mirror_van_after("")
+    _ = start_wash(describe_one_mirror_van)
     expect stays_quiet("a", "", 590s)
     poll = poll_now()
     expect poll.state == "done" and poll.cells == sound_counts
@@ -942,17 +846,17 @@ test "a line with any other white space isn't blank" with scenarios {
 
 // Swaps the van for a bus, and returns a poll from each tick of its wash, up to this state.
 fn wash_bus_until(state: Str) -> List<Poll> {
-  var clock = checkpoint().at
-  expect send("a", "leave\nvehicle bus\nsection 12000 300:0 3100:2500\nend\nwash\n")
-    == "ok\nok\nok\n"
-  polls_until(edit clock, state)
+  expect send("a", "leave\n") == "ok\n"
+  var wash = start_wash("vehicle bus\nsection 12000 300:0 3100:2500\nend\n")
+  wash.polls_until(state)
 }
 
 test "the tick that ends a wash strikes a fault, and doesn't leave it for the next vehicle"
     with scenarios {
   x = each(7901, 8000)
   with_server(() => {
-    poll = poll_at_end(wash_one_mirror_van_after("fault left 2 jam at {x}\n"))
+    var wash = start_wash(describe_one_mirror_van, "fault left 2 jam at {x}\n")
+    poll = wash.poll_at_van_end()
     expect poll.faults == ["fault left 2 jam"] and poll.cells == sound_counts
 
     expect wash_bus_until("done").all(seen => seen.brushes[2].extension == 0)
@@ -964,7 +868,9 @@ test "the tick that ends a wash strikes a fault, and doesn't leave it for the ne
 test "a fault beyond a wash's last place goes on waiting, and so does one sent when it's done"
     with scenarios {
   with_server(() => {
-    _ = poll_at_end(wash_one_mirror_van_after("fault left 2 jam at 8001\n"))
+    var wash = start_wash(describe_one_mirror_van, "fault left 2 jam at 8001\n")
+    _ = wash.poll_at_van_end()
+
     waiting: List<Text> = ["fault left 2 jam at 8001", "fault top 0 clog at 8000"]
     expect poll_after("fault top 0 clog at 8000\n").faults == waiting
     wait(10s)

@@ -44,6 +44,8 @@ pub fn read_poll(reply: Str) -> Poll {
   poll
 }
 
+pub fn Poll.extensions(self) -> List<Int> { @brushes.map(brush => brush.extension) }
+
 pub fn Poll.has_struck(self, brush: Reading, kind: Str) -> Bool {
   @faults.has("fault {brush.bank} {brush.slot} {kind}")
 }
