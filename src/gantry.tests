@@ -1,62 +1,41 @@
 import ./fleet { Parking }
-
-fn gantry_with(take vehicle: Vehicle) -> Gantry {
-  var gantry = Gantry()
-  gantry.admit(Frozen.of(vehicle))
-  gantry
-}
-
-fn Gantry.current(self) -> read Visit { @visit else panic("the bay is empty") }
-
-fn Gantry.run(edit self, ticks: Int) { @advance_to(@ticks + ticks) }
-
-fn Gantry.run_to_rest(edit self) { @run(1_000_000_000_000) }
+import ./rig { about_to_wash, gantry_with, half_washed_two_mirror_van, run, run_to_rest, visit_of }
 
 test "the arch scans out and back with its brushes retracted, and then washes" {
-  var gantry = gantry_with(fleet.parse(fleet.two_mirror_van))
-  gantry.order_wash()
-  gantry.run(23)
+  var gantry = about_to_wash(fleet.parse(fleet.two_mirror_van))
+  run(edit gantry, 23)
   expect gantry.pose == Pose { station: 115 }
 
-  gantry.run(24)
-  expect gantry.pose == Pose {} and gantry.current().stage is :washing(_)
+  run(edit gantry, 24)
+  expect gantry.pose == Pose {} and visit_of(gantry).stage is :washing(_)
 
-  gantry.run(70)
+  run(edit gantry, 70)
   expect gantry.pose.station == 70 and gantry.pose.extensions[2] == 1610
 
-  gantry.run_to_rest()
-  expect gantry.pose == Pose { station: 115 } and gantry.current().stage is :done
+  run_to_rest(edit gantry)
+  expect gantry.pose == Pose { station: 115 } and visit_of(gantry).stage is :done
 }
 
 test "a wash that is under way can't be ordered again, or left" {
-  var gantry = gantry_with(fleet.parse(fleet.two_mirror_van))
-  gantry.order_wash()
-  gantry.run(each(0, 30, 100))
+  var gantry = about_to_wash(fleet.parse(fleet.two_mirror_van))
+  run(edit gantry, each(0, 30, 100))
   expect gantry.order_wash() fails :busy
   expect gantry.release() fails :busy
 }
 
 test "the next scan starts from wherever the last wash left the arch" {
-  var gantry = gantry_with(fleet.parse("section 12000 3000:2500"))
-  gantry.order_wash()
-  gantry.run_to_rest()
+  var gantry = about_to_wash(fleet.parse("section 12000 3000:2500"))
+  run_to_rest(edit gantry)
   gantry.release()
   expect gantry.order_wash() fails :no_vehicle
 
   gantry.admit(Frozen.of(fleet.parse(fleet.two_mirror_van)))
   gantry.order_wash()
-  gantry.run(2)
+  run(edit gantry, 2)
   expect gantry.pose == Pose { station: 180 }
 
-  gantry.run_to_rest()
+  run_to_rest(edit gantry)
   expect gantry.pose == Pose { station: 115 }
-}
-
-fn half_washed_two_mirror_van() -> Gantry {
-  var gantry = gantry_with(fleet.parse(fleet.two_mirror_van))
-  gantry.order_wash()
-  gantry.run(110)
-  gantry
 }
 
 test "a move halts the arch and the jets at once, and the brushes retract at full speed" {
@@ -67,15 +46,15 @@ test "a move halts the arch and the jets at once, and the brushes retract at ful
   gantry.move_vehicle(each(Position { x: 0, y: 40 }, Position {}))
   expect gantry.jets == arch.jets_off
 
-  gantry.run(15)
+  run(edit gantry, 15)
   expect gantry.pose.extensions[19] == 60
   expect gantry.rescan() fails :busy
   expect gantry.release() fails :busy
 
-  gantry.run(each(1, 1_000_000))
+  run(edit gantry, each(1, 1_000_000))
   expect gantry.pose == Pose { station: before.pose.station }
   expect gantry.order_wash() fails :stopped
-  expect gantry.current().coverage.marks == before.current().coverage.marks
+  expect visit_of(gantry).coverage.marks == visit_of(before).coverage.marks
 }
 
 test "a vehicle that moves into a brush shows as too much pressure" {
@@ -87,34 +66,33 @@ test "a vehicle that moves into a brush shows as too much pressure" {
 test "a brush that is in feels nothing, even with the vehicle standing across the arch's frame" {
   var gantry = half_washed_two_mirror_van()
   gantry.move_vehicle(Position { x: 0, y: each(-2000, 2000) })
-  gantry.run_to_rest()
+  run_to_rest(edit gantry)
   for brush in 0..arch.brush_count { expect gantry.pressure_on(brush) == 0 }
 }
 
 test "a new scan follows the vehicle to where it stands, and keeps the map" {
   var gantry = half_washed_two_mirror_van()
   expect gantry.rescan() fails :not_stopped
-  tally = gantry.current().coverage.tally()
+  tally = visit_of(gantry).coverage.tally()
 
   gantry.move_vehicle(Position { x: 0, y: 250 })
-  gantry.run_to_rest()
+  run_to_rest(edit gantry)
   gantry.rescan()
-  expect gantry.current().coverage.tally() == tally
+  expect visit_of(gantry).coverage.tally() == tally
 
-  gantry.run(105)
+  run(edit gantry, 105)
   expect (gantry.pose.extensions[2], gantry.pose.extensions[11]) == (1860, 1360)
 
-  gantry.run_to_rest()
-  expect gantry.current().stage is :done and gantry.current().coverage.tally().missed == 10
+  run_to_rest(edit gantry)
+  expect visit_of(gantry).stage is :done and visit_of(gantry).coverage.tally().missed == 10
 }
 
 test "a move during a scan stops the wash too" {
-  var gantry = gantry_with(fleet.parse(fleet.two_mirror_van))
-  gantry.order_wash()
-  gantry.run(each(0, 10, 46))
+  var gantry = about_to_wash(fleet.parse(fleet.two_mirror_van))
+  run(edit gantry, each(0, 10, 46))
   gantry.move_vehicle(Position { x: 1, y: 0 })
-  gantry.run_to_rest()
-  expect gantry.current().stage is :stopped and gantry.current().coverage.tally().brushed == 0
+  run_to_rest(edit gantry)
+  expect visit_of(gantry).stage is :stopped and visit_of(gantry).coverage.tally().brushed == 0
 }
 
 test "a vehicle that is out of the bay isn't scanned" {
@@ -125,7 +103,7 @@ test "a vehicle that is out of the bay isn't scanned" {
   expect parked.order_wash() fails :out_of_bay
 
   stopped.move_vehicle(Position { x, y })
-  stopped.run_to_rest()
+  run_to_rest(edit stopped)
   expect stopped.rescan() fails :out_of_bay
 }
 
@@ -141,8 +119,8 @@ type Step = wash | scan | move(Parking) | change_vehicle | wait(u8)
 
 fn Gantry.expect_safe_tick(edit self, has_moved: Bool) {
   before = copy @pose
-  @run(1)
-  visit = @current()
+  run(edit self, 1)
+  visit = visit_of(self)
   for brush, extension in @pose.extensions {
     if has_moved {
       expect extension == max(before.extensions[brush] - 200, 0)
@@ -156,9 +134,8 @@ fn Gantry.expect_safe_tick(edit self, has_moved: Bool) {
 }
 
 test "the rules hold at every tick, whatever is ordered" (steps: [Step; 8]) {
-  var gantry = gantry_with(fleet.parse(sweeper)), has_moved = false
-  gantry.order_wash()
-  gantry.run(40)
+  var gantry = about_to_wash(fleet.parse(sweeper)), has_moved = false
+  run(edit gantry, 40)
   for step in steps {
     {
       match step {
@@ -188,9 +165,9 @@ test "time costs nothing while a brush is jammed out, and the arch stays where i
   expected.extensions[19] = 3060
 
   gantry.cause_fault(19, :jam, :struck)
-  expect gantry.current().stage is :stopped and gantry.jets == arch.jets_off
+  expect visit_of(gantry).stage is :stopped and gantry.jets == arch.jets_off
 
-  gantry.run_to_rest()
+  run_to_rest(edit gantry)
   expect gantry.pose == expected
 }
 
@@ -198,7 +175,7 @@ test "a jammed brush that is out is the first reason to refuse, wherever the veh
   var gantry = half_washed_two_mirror_van()
   gantry.cause_fault(2, :jam, :struck)
   gantry.move_vehicle(Position { x: each(0, 5000) })
-  gantry.run(each(0, 100))
+  run(edit gantry, each(0, 100))
   expect gantry.order_wash() fails :jammed
   expect gantry.rescan() fails :jammed
   expect gantry.release() fails :jammed
@@ -211,10 +188,10 @@ test "a fault waits for a wash, from its first tick to its last" {
   var gantry = gantry_with(fleet.parse(fleet.two_mirror_van))
   gantry.cause_fault(4, :jam, :waiting(x))
   gantry.order_wash()
-  gantry.run(ticks - 1)
+  run(edit gantry, ticks - 1)
   expect not gantry.faults.is_jammed(4)
 
-  gantry.run(1)
+  run(edit gantry, 1)
   expect gantry.faults.is_jammed(4)
 }
 
@@ -222,13 +199,13 @@ test "a fault that a wash doesn't reach waits for a longer vehicle" {
   var gantry = gantry_with(fleet.parse(fleet.two_mirror_van))
   gantry.cause_fault(2, :clog, :waiting(8001))
   gantry.order_wash()
-  gantry.run_to_rest()
+  run_to_rest(edit gantry)
   gantry.release()
   expect gantry.faults.get(2, :clog) == :waiting(8001)
 
   gantry.admit(Frozen.of(fleet.parse("section 5001 2000:2000")))
   gantry.order_wash()
-  gantry.run_to_rest()
+  run_to_rest(edit gantry)
   expect gantry.faults.is_clogged(2)
 }
 
@@ -238,7 +215,7 @@ test "a fault for a place that the arch has passed strikes at once, but only dur
   gantry.cause_fault(3, :clog, :waiting(2800))
   gantry.cause_fault(3, :jam, :waiting(0))  // This stops the wash, so the next one waits.
   gantry.cause_fault(2, :jam, :waiting(0))
-  gantry.run_to_rest()
+  run_to_rest(edit gantry)
   expect gantry.faults.clogs[2..4] == [:waiting(2801), :struck]
   expect gantry.faults.jams[2..4] == [:waiting(0), :struck]
 }
@@ -249,7 +226,7 @@ test "faults that are due in one tick all strike, though the first stops the was
   gantry.cause_fault(11, :jam, :waiting(3000))
   gantry.cause_fault(20, :clog, :waiting(3000))
   gantry.order_wash()
-  gantry.run_to_rest()
+  run_to_rest(edit gantry)
   expect gantry.pose.extensions[2] == 1610 and gantry.pose.extensions[11] == 1610
   expect gantry.faults.is_clogged(20)
 }

@@ -2,19 +2,17 @@ import ./arch { Position }
 import ./fault { Fault }
 import ./fleet { Parking, Sketch }
 import ./panel { Panel, Poll, Reading }
+import ./rig { about_to_wash, maps_of, poll_next_tick, poll_of, run, run_to_rest, visit_of }
 
 test "the five maps show every cell once, just as a poll counts them" (
   sketch: Sketch,
   parking: Parking,
   ticks: u8,
 ) {
-  var bay = Gantry()
-  bay.admit(Frozen.of(sketch.vehicle()))
-  bay.move_vehicle(parking.position())
-  bay.order_wash()
+  var bay = about_to_wash(sketch.vehicle(), parking.position())
   bay.advance_to(80 + Int(ticks))
 
-  maps = Face.all.map(face => map(bay, face)).join("")
+  maps = maps_of(bay)
   (brushed, jetted, missed) = (maps.count("#"), maps.count("~"), maps.count("X"))
   expect poll(bay).ends_with("cells brushed {brushed} jetted {jetted} missed {missed}\n")
   expect brushed + jetted + missed == surface.trace(sketch.vehicle()).size
@@ -30,10 +28,8 @@ test "each map shows a lopsided vehicle's missed cells where they are" {
     fitting beacon 310..400 -200..-100 0..100
     fitting beacon 10..100 200..300 0..100
     """
-  var bay = Gantry()
-  bay.admit(Frozen.of(fleet.parse(lopsided)))
-  bay.order_wash()
-  bay.advance_to(1000)
+  var bay = about_to_wash(fleet.parse(lopsided))
+  run_to_rest(edit bay)
 
   expect map(bay, :left) == "map left 3 2\n~~~\nX~~\n"
   expect map(bay, :right) == "map right 3 2\n~~~\nX~~\n"
@@ -55,28 +51,24 @@ test "a poll has just the collisions that a panel works out, for any vehicle and
   fittings = sketch.marked()
   if fittings.is_empty() { return }
 
-  var bay = Gantry(), watcher = Panel(body: [], fittings)
-  bay.admit(Frozen.of(sketch.vehicle()))
-  bay.order_wash()
-  while state_name(bay) != "washing" { bay.advance_to(bay.ticks + 1) }
-  bay.advance_to(bay.ticks + 35 + Int(distance) % sketch.vehicle().length / 100)
+  var bay = about_to_wash(sketch.vehicle()), watcher = Panel(body: [], fittings)
+  while visit_of(bay).stage is not :washing(_) { run(edit bay, 1) }
+  run(edit bay, 35 + Int(distance) % sketch.vehicle().length / 100)
 
   for lurch in lurches {
     front = fittings[Int(lurch.fitting) % fittings.size].block.x.low
     x = arch.x_of(bay.pose.station) - front - 200 + 4 * Int(lurch.along)
     bay.move_vehicle(Position { x, y: lurch.y })
-    watcher.watch_move(panel.read_poll(poll(bay)))
+    watcher.watch_move(poll_of(bay))
 
-    if lurch.then_ticks { bay.advance_to(bay.ticks + 1) }
-    expect panel.read_poll(poll(bay)).collisions == watcher.collision_lines()
+    if lurch.then_ticks { run(edit bay, 1) }
+    expect poll_of(bay).collisions == watcher.collision_lines()
   }
 }
 
 test "a collision changes nothing but its own line, through a stop and a new scan" {
   var bays = [300, 500, 0].map(x => {
-    var bay = Gantry()
-    bay.admit(Frozen.of(fleet.parse(fleet.two_mirror_van)))
-    bay.order_wash()
+    var bay = about_to_wash(fleet.parse(fleet.two_mirror_van))
     bay.advance_to(99)
     bay.move_vehicle(Position { x })
     bay.move_vehicle(Position {})
@@ -95,8 +87,8 @@ test "a collision changes nothing but its own line, through a stop and a new sca
   }
 
   for bay in bays {
-    expect state_name(bay) == "done"
-    expect Face.all.all(face => map(bay, face) == map(bays[2], face))
+    expect poll_of(bay).state == "done"
+    expect maps_of(bay) == maps_of(bays[2])
   }
 }
 
@@ -128,18 +120,11 @@ fn Gantry.strike_by_hand(edit self, mishaps: [Mishap], seen: Poll) {
   }
 }
 
-fn Gantry.seen(self) -> Poll { panel.read_poll(poll(self)) }
-
-fn Gantry.next_seen(edit self) -> Poll {
-  @advance_to(@ticks + 1)
-  @seen()
-}
-
 // Follows a scan and a wash until it's done or stopped, beside those of a gantry with no faults.
 fn Gantry.watch_wash(edit self, edit sound: Gantry, edit watcher: Panel, mishaps: [Mishap]) {
-  var before = @seen()
+  var before = poll_of(self)
   while before.state is "scanning" | "washing" {
-    (seen, usual) = (@next_seen(), sound.next_seen())
+    (seen, usual) = (poll_next_tick(edit self), poll_next_tick(edit sound))
     watcher.watch(before, seen)
     expect (seen.state, seen.arch) == (usual.state, usual.arch)
     for index, brush in seen.brushes {
@@ -148,17 +133,17 @@ fn Gantry.watch_wash(edit self, edit sound: Gantry, edit watcher: Panel, mishaps
     }
 
     @strike_by_hand(mishaps, seen)
-    before = @seen()
+    before = poll_of(self)
   }
 }
 
 // Follows a stopped wash until every brush that can move is in.
 fn Gantry.watch_stop(edit self, watcher: Panel) {
-  var before = @seen()
+  var before = poll_of(self)
   expect before.brushes.any(brush => brush.extension > 0 and before.has_struck(brush, "jam"))
   while before.state != "jammed" {
     expect before.state == "retracting" and before.brushes.all(brush => not brush.is_jetting)
-    seen = @next_seen()
+    seen = poll_next_tick(edit self)
     expect (seen.arch, seen.cells, seen.collisions) == (before.arch, watcher.cells_line(), [])
     for index, brush in seen.brushes {
       was = before.brushes[index].extension
@@ -178,23 +163,19 @@ test "on any vehicle, faults strike as if by hand, and a panel works out the sam
   drawn: [Mishap; 5],
 ) {
   mishaps = Map.of(drawn, mishap => (mishap.brush, mishap)).values()
-  var by_hand = Gantry(), watcher = Panel(sketch.body(), sketch.marked())
-  by_hand.admit(Frozen.of(sketch.vehicle()))
-  by_hand.move_vehicle(parking.position())
-  by_hand.order_wash()
+  var by_hand = about_to_wash(sketch.vehicle(), parking.position())
+  var watcher = Panel(sketch.body(), sketch.marked())
 
   var sound = copy by_hand, unwatched = copy by_hand
   unwatched.order_ahead(mishaps)
-  unwatched.advance_to(1_000_000)
+  run_to_rest(edit unwatched)
 
   by_hand.watch_wash(edit sound, edit watcher, mishaps)
-  if state_name(by_hand) != "done" { by_hand.watch_stop(watcher) }
+  if poll_of(by_hand).state != "done" { by_hand.watch_stop(watcher) }
   by_hand.order_ahead(mishaps)  // This adds just those that never struck.
   expect poll(unwatched) == poll(by_hand)
 
-  for bay in [by_hand, unwatched] {
-    expect Face.all.map(face => "{map(bay, face)}ok\n").join("") == watcher.map_replies()
-  }
+  for bay in [by_hand, unwatched] { expect maps_of(bay) == watcher.map_replies() }
 }
 
 // How far a fault's place is beyond the end of a wash. The last tick covers those up to 0.
@@ -205,23 +186,20 @@ test "on any vehicle, a wash's last tick strikes the faults that are due, and do
   parking: Parking,
   drawn: [(Brush, FaultKind, Overshoot); 5],
 ) {
-  var by_hand = Gantry()
-  by_hand.admit(Frozen.of(sketch.vehicle()))
-  by_hand.move_vehicle(parking.position())
-  by_hand.order_wash()
+  var by_hand = about_to_wash(sketch.vehicle(), parking.position())
 
   var bay = copy by_hand
-  by_hand.advance_to(1_000_000)
-  last_place = by_hand.seen().arch
+  run_to_rest(edit by_hand)
+  last_place = poll_of(by_hand).arch
   for (brush, kind), overshoot in Map.of(drawn, it => ((it.0, it.1), it.2)) {
     waiting = Fault.waiting(last_place + overshoot)
     bay.cause_fault(brush, kind, waiting)
     by_hand.cause_fault(brush, kind, if overshoot <= 0 { :struck } else { waiting })
   }
 
-  bay.advance_to(1_000_000)
-  expect state_name(bay) == "done" and poll(bay) == poll(by_hand)
-  expect Face.all.all(face => map(bay, face) == map(by_hand, face))
+  run_to_rest(edit bay)
+  expect poll_of(bay).state == "done" and poll(bay) == poll(by_hand)
+  expect maps_of(bay) == maps_of(by_hand)
 }
 
 // A brush that is broken before the wash is ordered, and repaired when the arch gets to a place.
@@ -243,15 +221,13 @@ test "on any vehicle, a repaired brush rejoins the wash, and no other brush is c
   parking: Parking,
   outages: [Outage; 8],
 ) {
-  var sound = Gantry(), watcher = Panel(sketch.body(), sketch.marked())
-  sound.admit(Frozen.of(sketch.vehicle()))
-  sound.move_vehicle(parking.position())
-  sound.order_wash()
+  var sound = about_to_wash(sketch.vehicle(), parking.position())
+  var watcher = Panel(sketch.body(), sketch.marked())
 
   var broken = copy sound
   broken.break_ahead(outages)
 
-  var bay = copy broken, repaired = Set<Brush>(), before = broken.seen()
+  var bay = copy broken, repaired = Set<Brush>(), before = poll_of(broken)
   while before.state != "done" {
     for outage in outages {
       if before.state == "washing" and before.arch >= outage.until and repaired.add(outage.brush) {
@@ -259,7 +235,8 @@ test "on any vehicle, a repaired brush rejoins the wash, and no other brush is c
       }
     }
 
-    (seen, usual, unrepaired) = (bay.next_seen(), sound.next_seen(), broken.next_seen())
+    (seen, usual, unrepaired) =
+      (poll_next_tick(edit bay), poll_next_tick(edit sound), poll_next_tick(edit broken))
     watcher.watch(before, seen)
     expect (seen.state, seen.arch) == (usual.state, usual.arch)
     for index, brush in seen.brushes {
@@ -276,7 +253,7 @@ test "on any vehicle, a repaired brush rejoins the wash, and no other brush is c
     before = seen
   }
 
-  expect Face.all.map(face => "{map(bay, face)}ok\n").join("") == watcher.map_replies()
+  expect maps_of(bay) == watcher.map_replies()
 }
 
 test "on any vehicle, faults that are repaired during the scan leave no trace" (
@@ -286,26 +263,23 @@ test "on any vehicle, faults that are repaired during the scan leave no trace" (
   mishaps: [Mishap; 3],
   delay: u8,
 ) {
-  var sound = Gantry()
-  sound.admit(Frozen.of(sketch.vehicle()))
-  sound.move_vehicle(parking.position())
-  sound.order_wash()
+  var sound = about_to_wash(sketch.vehicle(), parking.position())
 
   var bay = copy sound
   bay.break_ahead(outages)
   bay.order_ahead(mishaps)
 
-  var usual: List<Poll> = [sound.seen()]
-  while state_name(sound) != "done" { usual.push(sound.next_seen()) }
+  var usual: List<Poll> = [poll_of(sound)]
+  while usual[sound.ticks].state != "done" { usual.push(poll_next_tick(edit sound)) }
 
   bay.advance_to(Int(delay) % usual.count(seen => seen.state == "scanning"))
   for brush in 0..arch.brush_count { bay.repair(brush) }
 
-  expect bay.seen() == usual[bay.ticks]
+  expect poll_of(bay) == usual[bay.ticks]
   while bay.ticks < sound.ticks {
-    seen = bay.next_seen()
+    seen = poll_next_tick(edit bay)
     expect seen == usual[bay.ticks]
   }
 
-  expect Face.all.all(face => map(bay, face) == map(sound, face))
+  expect maps_of(bay) == maps_of(sound)
 }
