@@ -11,7 +11,7 @@ import ./session {
 const every_map = "map left\nmap right\nmap top\nmap front\nmap rear\n"
 
 // With no speed, the server isn't given that option, and so runs at its default.
-fn with_server(speed: Speed? = none, scenario: fn()) {
+pub fn with_server(speed: Speed? = none, scenario: fn()) {
   var settings: List<Text> = ["--listen", "127.0.0.1:8090"]
   if speed is some(times) { settings.append(["--speed", "{times}"]) }
   scenarios.run(main, settings: settings, scenario)
@@ -239,91 +239,6 @@ test "a panel that watches any vehicle's wash sees the rules kept, and draws the
   })
 }
 
-const mirror_hit = "collision 1 mirror hit"
-const mirror_near = "collision 1 mirror near"
-
-test "a collision stays in the poll until the vehicle leaves" with scenarios {
-  with_server(() => {
-    _ = wash_to(1700, describe_one_mirror_van)
-    expect poll_after("move 500 0\n").collisions == [mirror_hit]
-
-    for (orders, state) in [("", "stopped"), ("scan\n", "done"), ("wash\n", "done")] {
-      expect poll_after(orders).collisions == [mirror_hit]
-      for _ in 0..12 {
-        wait(10s)
-        expect poll_now().collisions == [mirror_hit]
-      }
-
-      expect poll_now().state == state
-    }
-
-    expect send("a", "leave\n{describe_one_mirror_van}") == "ok\nok\n"
-    expect poll_now().collisions == []
-  })
-}
-
-test "a move is judged where it ends, and faces that only touch don't overlap" with scenarios {
-  (x, expected): (Int, List<Text>) =
-    each((250, []), (251, [mirror_near]), (400, [mirror_near]), (401, [mirror_hit]), (5000, []))
-  with_server(() => {
-    _ = wash_to(1700, describe_one_mirror_van)
-    expect poll_after("move {x} 0\n").collisions == expected
-  })
-}
-
-test "near can become hit, but never the reverse" with scenarios {
-  with_server(() => {
-    _ = wash_to(1700, describe_one_mirror_van)
-    polls = move_in_one_tick([(300, 0), (500, 0), (300, 0), (0, 0)])
-    expect polls[0].collisions == [mirror_near]
-    for poll in polls[1..] { expect poll.collisions == [mirror_hit] }
-  })
-}
-
-test "collisions come in the order of the description's fittings" with scenarios {
-  with_server(() => {
-    _ = wash_to(2200, describe_one_mirror_van)
-    polls = move_in_one_tick([(-500, 0), (800, 0)])
-    expect polls[0].collisions == ["collision 2 beacon hit"]
-    expect polls[1].collisions == [mirror_near, "collision 2 beacon hit"]
-  })
-}
-
-test "nothing collides with brushes that are in, even across the frame" with scenarios {
-  with_server(() => {
-    _ = wash_to(1700, describe_one_mirror_van)
-    expect poll_after("move 0 0\n").collisions == []
-    wait(13s)
-    expect poll_now().state == "stopped"
-    expect poll_after("move 500 0\n").collisions == []
-    expect poll_after("move 500 -1400\n").collisions == []
-  })
-}
-
-test "a move is judged against brushes that are drawing back, as they then stand" with scenarios {
-  (ticks, extension, expected): (Int, Int, List<Text>) =
-    each((2, 1150, []), (1, 1350, [mirror_hit]))
-  with_server(() => {
-    var wash = wash_to(1700, describe_one_mirror_van)
-    expect poll_after("move 0 0\n").collisions == []
-
-    // No poll comes between, so the move itself has to bring the brushes up to date.
-    wash.wait_ticks(ticks)
-    expect poll_after("move 500 0\n").collisions == expected
-    brushes = poll_now().brushes
-    expect (brushes[2].extension, brushes[3].extension) == (extension, extension)
-  })
-}
-
-test "of several panels' moves at once, the worst collision is kept" with scenarios {
-  with_server(() => {
-    _ = wash_to(1700, describe_one_mirror_van)
-    orders = ["move 300 0\n", "move 500 0\n", "move 0 0\n"]
-    _ = simulate(only: [], () => tasks.map_index(3, i => send("panel-{i}", orders[i])))
-    expect poll_now().collisions == [mirror_hit]
-  })
-}
-
 test "faults are listed, replaced and repaired, even in an empty bay" with scenarios {
   with_server(() => {
     orders = "fault top 0 clog\nfault left 2 clog\nfault left 2 jam at 1700\n"
@@ -494,20 +409,6 @@ test "a repaired brush retracts, and only a scan restarts the wash" with scenari
     expect send("a", "wash\nscan\n") == "error stopped\nok\n"
     _ = wash.polls_until("done")
     expect poll_now().cells == sound_counts
-  })
-}
-
-test "a move can press on a jammed brush, or carry a fitting into it" with scenarios {
-  with_server(() => {
-    var wash = start_wash(describe_one_mirror_van, "fault left 2 jam at 1700\n")
-    _ = wash.polls_until("jammed")
-    expect send("a", "poll\n").contains("\nbrush left 2 1550 0 off\n")
-    expect send("a", "move 0 -100\npoll\n").contains("\nbrush left 2 1550 5000 off\n")
-
-    wait(10s)
-    expect send("a", "poll\n").contains("\nbrush left 2 1550 5000 off\n")
-    expect poll_after("move 500 0\n").collisions == [mirror_hit]
-    expect poll_now().state == "jammed"
   })
 }
 

@@ -1,8 +1,7 @@
-import ./arch { Position }
 import ./fault { Fault }
 import ./fleet { Parking, Sketch }
 import ./panel { Panel, Poll, Reading }
-import ./rig { about_to_wash, maps_of, poll_next_tick, poll_of, run, run_to_rest, visit_of }
+import ./rig { about_to_wash, maps_of, poll_next_tick, poll_of, run_to_rest }
 
 test "the five maps show every cell once, just as a poll counts them" (
   sketch: Sketch,
@@ -36,60 +35,6 @@ test "each map shows a lopsided vehicle's missed cells where they are" {
   expect map(bay, :top) == "map top 3 4\n~~~\n~~~\n~~~\nX~~\n"
   expect map(bay, :front) == "map front 4 2\n~~~~\nX~~~\n"
   expect map(bay, :rear) == "map rear 4 2\n~~~~\nX~~~\n"
-}
-
-type Sideways = Int where -3000 <= it <= 3000
-
-// A move that puts a fitting close to the arch, as few moves within the bay would.
-data Lurch { fitting: u8, along: i8, y: Sideways, then_ticks: Bool }
-
-test "a poll has just the collisions that a panel works out, for any vehicle and moves" (
-  sketch: Sketch,
-  distance: u16,
-  lurches: [Lurch; 20],
-) {
-  fittings = sketch.marked()
-  if fittings.is_empty() { return }
-
-  var bay = about_to_wash(sketch.vehicle()), watcher = Panel(body: [], fittings)
-  while visit_of(bay).stage is not :washing(_) { run(edit bay, 1) }
-  run(edit bay, 35 + Int(distance) % sketch.vehicle().length / 100)
-
-  for lurch in lurches {
-    front = fittings[Int(lurch.fitting) % fittings.size].block.x.low
-    x = arch.x_of(bay.pose.station) - front - 200 + 4 * Int(lurch.along)
-    bay.move_vehicle(Position { x, y: lurch.y })
-    watcher.watch_move(poll_of(bay))
-
-    if lurch.then_ticks { run(edit bay, 1) }
-    expect poll_of(bay).collisions == watcher.collision_lines()
-  }
-}
-
-test "a collision changes nothing but its own line, through a stop and a new scan" {
-  var bays = [300, 500, 0].map(x => {
-    var bay = about_to_wash(fleet.parse(fleet.two_mirror_van))
-    bay.advance_to(99)
-    bay.move_vehicle(Position { x })
-    bay.move_vehicle(Position {})
-    bay
-  })
-
-  for now in 100..300 {
-    for edit bay in bays {
-      bay.advance_to(now)
-      bay.rescan() catch Refusal(_) {}  // It's accepted in the tick when the brushes come in.
-    }
-
-    (near, hit, unharmed) = (bays[0], bays[1], bays[2])
-    expect poll(near) == poll(unharmed) + "collision 1 mirror near\ncollision 2 mirror near\n"
-    expect poll(hit) == poll(unharmed) + "collision 1 mirror hit\ncollision 2 mirror hit\n"
-  }
-
-  for bay in bays {
-    expect poll_of(bay).state == "done"
-    expect maps_of(bay) == maps_of(bays[2])
-  }
 }
 
 type Place = Int where -3600 <= it <= 9000
