@@ -39,34 +39,34 @@ test "each map shows a lopsided vehicle's missed cells where they are" {
 
 type Place = Int where -3600 <= it <= 9000
 
-// One brush's faults, each with the place where it's to strike.
-data Mishap { brush: Brush, jam: Place?, clog: Place? }
+// One brush's faults that are sent with `at`, each with the place that it waits for.
+data WaitingFaults { brush: Brush, jam: Place?, clog: Place? }
 
-fn Mishap.place_of(self, kind: FaultKind) -> Place? {
+fn WaitingFaults.place_of(self, kind: FaultKind) -> Place? {
   if kind is :jam { @jam } else { @clog }
 }
 
-fn Gantry.order_ahead(edit self, mishaps: [Mishap]) {
-  for mishap in mishaps {
+fn cause_waiting(edit bay: Gantry, waiting: [WaitingFaults]) {
+  for faults in waiting {
     for kind in FaultKind.all {
-      if mishap.place_of(kind) is some(x) { @cause_fault(mishap.brush, kind, :waiting(x)) }
+      if faults.place_of(kind) is some(x) { bay.cause_fault(faults.brush, kind, :waiting(x)) }
     }
   }
 }
 
 // Does by hand what a waiting fault should do by itself, going by the poll from this tick.
-fn Gantry.strike_by_hand(edit self, mishaps: [Mishap], seen: Poll) {
-  for mishap in mishaps {
+fn Gantry.strike_by_hand(edit self, waiting: [WaitingFaults], seen: Poll) {
+  for faults in waiting {
     for kind in FaultKind.all {
-      if seen.state is "washing" | "done" and mishap.place_of(kind) is some(x) and seen.arch >= x {
-        @cause_fault(mishap.brush, kind, :struck)
+      if seen.state is "washing" | "done" and faults.place_of(kind) is some(x) and seen.arch >= x {
+        @cause_fault(faults.brush, kind, :struck)
       }
     }
   }
 }
 
 // Follows a scan and a wash until it's done or stopped, beside those of a gantry with no faults.
-fn Gantry.watch_wash(edit self, edit sound: Gantry, edit watcher: Panel, mishaps: [Mishap]) {
+fn Gantry.watch_wash(edit self, edit sound: Gantry, edit watcher: Panel, waiting: [WaitingFaults]) {
   var before = poll_of(self)
   while before.state is "scanning" | "washing" {
     (seen, usual) = (poll_next_tick(edit self), poll_next_tick(edit sound))
@@ -77,7 +77,7 @@ fn Gantry.watch_wash(edit self, edit sound: Gantry, edit watcher: Panel, mishaps
         == if seen.has_struck(brush, "jam") { 0 } else { usual.brushes[index].extension }
     }
 
-    @strike_by_hand(mishaps, seen)
+    @strike_by_hand(waiting, seen)
     before = poll_of(self)
   }
 }
@@ -105,19 +105,19 @@ fn Gantry.watch_stop(edit self, watcher: Panel) {
 test "on any vehicle, faults strike as if by hand, and a panel works out the same maps" (
   sketch: Sketch,
   parking: Parking,
-  drawn: [Mishap; 5],
+  drawn: [WaitingFaults; 5],
 ) {
-  mishaps = Map.of(drawn, mishap => (mishap.brush, mishap)).values()
+  waiting = Map.of(drawn, faults => (faults.brush, faults)).values()
   var by_hand = about_to_wash(sketch.vehicle(), parking.position())
   var watcher = Panel(sketch.body(), sketch.marked())
 
   var sound = copy by_hand, unwatched = copy by_hand
-  unwatched.order_ahead(mishaps)
+  cause_waiting(edit unwatched, waiting)
   run_to_rest(edit unwatched)
 
-  by_hand.watch_wash(edit sound, edit watcher, mishaps)
+  by_hand.watch_wash(edit sound, edit watcher, waiting)
   if poll_of(by_hand).state != "done" { by_hand.watch_stop(watcher) }
-  by_hand.order_ahead(mishaps)  // This adds just those that never struck.
+  cause_waiting(edit by_hand, waiting)  // This adds just those that never struck.
   expect poll(unwatched) == poll(by_hand)
 
   for bay in [by_hand, unwatched] { expect maps_of(bay) == watcher.map_replies() }
@@ -147,13 +147,14 @@ test "on any vehicle, a wash's last tick strikes the faults that are due, and do
   expect maps_of(bay) == maps_of(by_hand)
 }
 
-// A brush that is broken before the wash is ordered, and repaired when the arch gets to a place.
-data Outage { brush: Brush, is_jammed: Bool, is_clogged: Bool, until: Place }
+// One brush's faults that strike as they're sent, with the place in the wash where they're
+// repaired.
+data StruckFaults { brush: Brush, is_jammed: Bool, is_clogged: Bool, repaired_at: Place }
 
-fn Gantry.break_ahead(edit self, outages: [Outage]) {
-  for outage in outages {
-    if outage.is_jammed { @cause_fault(outage.brush, :jam, :struck) }
-    if outage.is_clogged { @cause_fault(outage.brush, :clog, :struck) }
+fn cause_struck(edit bay: Gantry, struck: [StruckFaults]) {
+  for faults in struck {
+    if faults.is_jammed { bay.cause_fault(faults.brush, :jam, :struck) }
+    if faults.is_clogged { bay.cause_fault(faults.brush, :clog, :struck) }
   }
 }
 
@@ -164,19 +165,21 @@ fn Poll.faults_of(self, brush: Reading) -> List<Text> {
 test "on any vehicle, a repaired brush rejoins the wash, and no other brush is changed" (
   sketch: Sketch,
   parking: Parking,
-  outages: [Outage; 8],
+  struck: [StruckFaults; 8],
 ) {
   var sound = about_to_wash(sketch.vehicle(), parking.position())
   var watcher = Panel(sketch.body(), sketch.marked())
 
   var broken = copy sound
-  broken.break_ahead(outages)
+  cause_struck(edit broken, struck)
 
   var bay = copy broken, repaired = Set<Brush>(), before = poll_of(broken)
   while before.state != "done" {
-    for outage in outages {
-      if before.state == "washing" and before.arch >= outage.until and repaired.add(outage.brush) {
-        bay.repair(outage.brush)
+    for faults in struck {
+      if before.state == "washing"
+          and before.arch >= faults.repaired_at
+          and repaired.add(faults.brush) {
+        bay.repair(faults.brush)
       }
     }
 
@@ -204,15 +207,15 @@ test "on any vehicle, a repaired brush rejoins the wash, and no other brush is c
 test "on any vehicle, faults that are repaired during the scan leave no trace" (
   sketch: Sketch,
   parking: Parking,
-  outages: [Outage; 3],
-  mishaps: [Mishap; 3],
+  struck: [StruckFaults; 3],
+  waiting: [WaitingFaults; 3],
   delay: u8,
 ) {
   var sound = about_to_wash(sketch.vehicle(), parking.position())
 
   var bay = copy sound
-  bay.break_ahead(outages)
-  bay.order_ahead(mishaps)
+  cause_struck(edit bay, struck)
+  cause_waiting(edit bay, waiting)
 
   var usual: List<Poll> = [poll_of(sound)]
   while usual[sound.ticks].state != "done" { usual.push(poll_next_tick(edit sound)) }
