@@ -158,75 +158,3 @@ test "the rules hold at every tick, whatever is ordered" (steps: [Step; 8]) {
     } catch Refusal(_) {}  // Orders come at random, so many are refused.
   }
 }
-
-test "time costs nothing while a brush is jammed out, and the arch stays where it was" {
-  var gantry = half_washed_two_mirror_van()
-  var expected = Pose { station: gantry.pose.station }
-  expected.extensions[19] = 3060
-
-  gantry.cause_fault(19, :jam, :struck)
-  expect visit_of(gantry).stage is :stopped and gantry.jets == arch.jets_off
-
-  run_to_rest(edit gantry)
-  expect gantry.pose == expected
-}
-
-test "a jammed brush that is out is the first reason to refuse, wherever the vehicle is" {
-  var gantry = half_washed_two_mirror_van()
-  gantry.cause_fault(2, :jam, :struck)
-  gantry.move_vehicle(Position { x: each(0, 5000) })
-  run(edit gantry, each(0, 100))
-  expect gantry.order_wash() fails :jammed
-  expect gantry.rescan() fails :jammed
-  expect gantry.release() fails :jammed
-}
-
-// The van's wash begins at -3500, and is done at 8000.
-test "a fault waits for a wash, from its first tick to its last" {
-  (x, ticks) =
-    each((-1_000_000, 47), (-3500, 47), (-3499, 48), (7900, 161), (7901, 162), (8000, 162))
-  var gantry = gantry_with(fleet.parse(fleet.two_mirror_van))
-  gantry.cause_fault(4, :jam, :waiting(x))
-  gantry.order_wash()
-  run(edit gantry, ticks - 1)
-  expect not gantry.faults.is_jammed(4)
-
-  run(edit gantry, 1)
-  expect gantry.faults.is_jammed(4)
-}
-
-test "a fault that a wash doesn't reach waits for a longer vehicle" {
-  var gantry = gantry_with(fleet.parse(fleet.two_mirror_van))
-  gantry.cause_fault(2, :clog, :waiting(8001))
-  gantry.order_wash()
-  run_to_rest(edit gantry)
-  gantry.release()
-  expect gantry.faults.get(2, :clog) == :waiting(8001)
-
-  gantry.admit(Frozen.of(fleet.parse("section 5001 2000:2000")))
-  gantry.order_wash()
-  run_to_rest(edit gantry)
-  expect gantry.faults.is_clogged(2)
-}
-
-test "a fault for a place that the arch has passed strikes at once, but only during a wash" {
-  var gantry = half_washed_two_mirror_van()
-  gantry.cause_fault(2, :clog, :waiting(2801))
-  gantry.cause_fault(3, :clog, :waiting(2800))
-  gantry.cause_fault(3, :jam, :waiting(0))  // This stops the wash, so the next one waits.
-  gantry.cause_fault(2, :jam, :waiting(0))
-  run_to_rest(edit gantry)
-  expect gantry.faults.clogs[2..4] == [:waiting(2801), :struck]
-  expect gantry.faults.jams[2..4] == [:waiting(0), :struck]
-}
-
-test "faults that are due in one tick all strike, though the first stops the wash" {
-  var gantry = gantry_with(fleet.parse(fleet.two_mirror_van))
-  gantry.cause_fault(2, :jam, :waiting(2950))
-  gantry.cause_fault(11, :jam, :waiting(3000))
-  gantry.cause_fault(20, :clog, :waiting(3000))
-  gantry.order_wash()
-  run_to_rest(edit gantry)
-  expect gantry.pose.extensions[2] == 1610 and gantry.pose.extensions[11] == 1610
-  expect gantry.faults.is_clogged(20)
-}

@@ -1,0 +1,191 @@
+// Jams and clogs: on a gantry, and then generated ones on any vehicle.
+import ./fleet { Parking, Sketch }
+import ./gantry { Gantry }
+import ./panel { Panel, Poll }
+import ./report
+import ./rig {
+  about_to_wash, gantry_with, half_washed_two_mirror_van, maps_of, poll_next_tick, poll_of, run,
+  run_to_rest, visit_of,
+}
+
+test "time costs nothing while a brush is jammed out, and the arch stays where it was" {
+  var gantry = half_washed_two_mirror_van()
+  var expected = Pose { station: gantry.pose.station }
+  expected.extensions[19] = 3060
+
+  gantry.cause_fault(19, :jam, :struck)
+  expect visit_of(gantry).stage is :stopped and gantry.jets == arch.jets_off
+
+  run_to_rest(edit gantry)
+  expect gantry.pose == expected
+}
+
+test "a jammed brush that is out is the first reason to refuse, wherever the vehicle is" {
+  var gantry = half_washed_two_mirror_van()
+  gantry.cause_fault(2, :jam, :struck)
+  gantry.move_vehicle(arch.Position { x: each(0, 5000) })
+  run(edit gantry, each(0, 100))
+  expect gantry.order_wash() fails :jammed
+  expect gantry.rescan() fails :jammed
+  expect gantry.release() fails :jammed
+}
+
+// The van's wash begins at -3500, and is done at 8000.
+test "a fault waits for a wash, from its first tick to its last" {
+  (x, ticks) =
+    each((-1_000_000, 47), (-3500, 47), (-3499, 48), (7900, 161), (7901, 162), (8000, 162))
+  var gantry = gantry_with(fleet.parse(fleet.two_mirror_van))
+  gantry.cause_fault(4, :jam, :waiting(x))
+  gantry.order_wash()
+  run(edit gantry, ticks - 1)
+  expect not gantry.faults.is_jammed(4)
+
+  run(edit gantry, 1)
+  expect gantry.faults.is_jammed(4)
+}
+
+test "a fault that a wash doesn't reach waits for a longer vehicle" {
+  var gantry = gantry_with(fleet.parse(fleet.two_mirror_van))
+  gantry.cause_fault(2, :clog, :waiting(8001))
+  gantry.order_wash()
+  run_to_rest(edit gantry)
+  gantry.release()
+  expect gantry.faults.get(2, :clog) == :waiting(8001)
+
+  gantry.admit(Frozen.of(fleet.parse("section 5001 2000:2000")))
+  gantry.order_wash()
+  run_to_rest(edit gantry)
+  expect gantry.faults.is_clogged(2)
+}
+
+test "a fault for a place that the arch has passed strikes at once, but only during a wash" {
+  var gantry = half_washed_two_mirror_van()
+  gantry.cause_fault(2, :clog, :waiting(2801))
+  gantry.cause_fault(3, :clog, :waiting(2800))
+  gantry.cause_fault(3, :jam, :waiting(0))  // This stops the wash, so the next one waits.
+  gantry.cause_fault(2, :jam, :waiting(0))
+  run_to_rest(edit gantry)
+  expect gantry.faults.clogs[2..4] == [:waiting(2801), :struck]
+  expect gantry.faults.jams[2..4] == [:waiting(0), :struck]
+}
+
+test "faults that are due in one tick all strike, though the first stops the wash" {
+  var gantry = gantry_with(fleet.parse(fleet.two_mirror_van))
+  gantry.cause_fault(2, :jam, :waiting(2950))
+  gantry.cause_fault(11, :jam, :waiting(3000))
+  gantry.cause_fault(20, :clog, :waiting(3000))
+  gantry.order_wash()
+  run_to_rest(edit gantry)
+  expect gantry.pose.extensions[2] == 1610 and gantry.pose.extensions[11] == 1610
+  expect gantry.faults.is_clogged(20)
+}
+
+pub type Place = Int where -3600 <= it <= 9000
+
+// One brush's faults that are sent with `at`, each with the place that it waits for.
+pub data WaitingFaults { brush: Brush, jam: Place?, clog: Place? }
+
+fn WaitingFaults.place_of(self, kind: FaultKind) -> Place? {
+  if kind is :jam { @jam } else { @clog }
+}
+
+pub fn cause_waiting(edit bay: Gantry, waiting: [WaitingFaults]) {
+  for faults in waiting {
+    for kind in FaultKind.all {
+      if faults.place_of(kind) is some(x) { bay.cause_fault(faults.brush, kind, :waiting(x)) }
+    }
+  }
+}
+
+// Does by hand what a waiting fault should do by itself, going by the poll from this tick.
+fn Gantry.strike_by_hand(edit self, waiting: [WaitingFaults], seen: Poll) {
+  for faults in waiting {
+    for kind in FaultKind.all {
+      if seen.state is "washing" | "done" and faults.place_of(kind) is some(x) and seen.arch >= x {
+        @cause_fault(faults.brush, kind, :struck)
+      }
+    }
+  }
+}
+
+// Follows a scan and a wash until it's done or stopped, beside those of a gantry with no faults.
+fn Gantry.watch_wash(edit self, edit sound: Gantry, edit watcher: Panel, waiting: [WaitingFaults]) {
+  var before = poll_of(self)
+  while before.state is "scanning" | "washing" {
+    (seen, usual) = (poll_next_tick(edit self), poll_next_tick(edit sound))
+    watcher.watch(before, seen)
+    expect (seen.state, seen.arch) == (usual.state, usual.arch)
+    for index, brush in seen.brushes {
+      expect brush.extension
+        == if seen.has_struck(brush, "jam") { 0 } else { usual.brushes[index].extension }
+    }
+
+    @strike_by_hand(waiting, seen)
+    before = poll_of(self)
+  }
+}
+
+// Follows a stopped wash until every brush that can move is in.
+fn Gantry.watch_stop(edit self, watcher: Panel) {
+  var before = poll_of(self)
+  expect before.brushes.any(brush => brush.extension > 0 and before.has_struck(brush, "jam"))
+  while before.state != "jammed" {
+    expect before.state == "retracting" and before.brushes.all(brush => not brush.is_jetting)
+    seen = poll_next_tick(edit self)
+    expect (seen.arch, seen.cells, seen.collisions) == (before.arch, watcher.cells_line(), [])
+    for index, brush in seen.brushes {
+      was = before.brushes[index].extension
+      expect brush.extension == if seen.has_struck(brush, "jam") { was } else { max(was - 200, 0) }
+      expect brush.pressure <= 3000
+    }
+
+    before = seen
+  }
+
+  expect before.brushes.all(brush => brush.extension == 0 or before.has_struck(brush, "jam"))
+}
+
+test "on any vehicle, faults strike as if by hand, and a panel works out the same maps" (
+  sketch: Sketch,
+  parking: Parking,
+  drawn: [WaitingFaults; 5],
+) {
+  waiting = Map.of(drawn, faults => (faults.brush, faults)).values()
+  var by_hand = about_to_wash(sketch.vehicle(), parking.position())
+  var watcher = Panel(sketch.body(), sketch.marked())
+
+  var sound = copy by_hand, unwatched = copy by_hand
+  cause_waiting(edit unwatched, waiting)
+  run_to_rest(edit unwatched)
+
+  by_hand.watch_wash(edit sound, edit watcher, waiting)
+  if poll_of(by_hand).state != "done" { by_hand.watch_stop(watcher) }
+  cause_waiting(edit by_hand, waiting)  // This adds just those that never struck.
+  expect report.poll(unwatched) == report.poll(by_hand)
+
+  for bay in [by_hand, unwatched] { expect maps_of(bay) == watcher.map_replies() }
+}
+
+// How far a fault's place is beyond the end of a wash. The last tick covers those up to 0.
+type Overshoot = Int where -99 <= it <= 99
+
+test "on any vehicle, a wash's last tick strikes the faults that are due, and does nothing more" (
+  sketch: Sketch,
+  parking: Parking,
+  drawn: [(Brush, FaultKind, Overshoot); 5],
+) {
+  var by_hand = about_to_wash(sketch.vehicle(), parking.position())
+
+  var bay = copy by_hand
+  run_to_rest(edit by_hand)
+  last_place = poll_of(by_hand).arch
+  for (brush, kind), overshoot in Map.of(drawn, it => ((it.0, it.1), it.2)) {
+    waiting = Fault.waiting(last_place + overshoot)
+    bay.cause_fault(brush, kind, waiting)
+    by_hand.cause_fault(brush, kind, if overshoot <= 0 { :struck } else { waiting })
+  }
+
+  run_to_rest(edit bay)
+  expect poll_of(bay).state == "done" and report.poll(bay) == report.poll(by_hand)
+  expect maps_of(bay) == maps_of(by_hand)
+}
