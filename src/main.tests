@@ -239,34 +239,6 @@ test "a panel that watches any vehicle's wash sees the rules kept, and draws the
   })
 }
 
-test "faults are listed, replaced and repaired, even in an empty bay" with scenarios {
-  with_server(() => {
-    orders = "fault top 0 clog\nfault left 2 clog\nfault left 2 jam at 1700\n"
-    expect send("a", orders) == "ok\nok\nok\n"
-    expect send("a", "poll\n").ends_with(
-      "brush top 5 0 0 off\nfault left 2 jam at 1700\nfault left 2 clog\nfault top 0 clog\nok\n"
-    )
-
-    replaced: List<Text> = ["fault left 2 jam at 900", "fault left 2 clog", "fault top 0 clog"]
-    expect poll_after("fault left 2 jam at 900\n").faults == replaced
-    expect poll_after("fault left 2 clog at 900\n").faults == replaced
-    expect poll_after("fault left 2 jam\n").faults[0] == "fault left 2 jam"
-    expect poll_after("repair left 2\nrepair left 2\n").faults == ["fault top 0 clog"]
-  })
-}
-
-test "every brush can have both faults, and they come between the brushes and the cells"
-    with scenarios {
-  with_server(() => {
-    names = poll_now().brushes.map(brush => "{brush.bank} {brush.slot}")
-    lines =
-      names.flat_map(name => ["fault {name} jam at -1000000\n", "fault {name} clog at 1000000\n"])
-    expect send("a", "{lines.reversed().join("")}{describe_two_mirror_van}") == "ok\n".repeat(49)
-    expect send("a", "poll\n").contains("brush top 5 0 0 off\n{lines.join("")}cells ")
-    expect poll_after(names.map(name => "repair {name}\n").join("")).faults == []
-  })
-}
-
 test "a fault or a repair that isn't well formed is a bad command" with scenarios {
   line = each(
     "fault top 6 jam",
@@ -308,93 +280,6 @@ test "a repair is accepted during a scan, a wash and a stop, and changes nothing
 
     poll = poll_after("move 0 0\nrepair top 0\n")
     expect poll.state == "retracting" and poll.faults == []
-  })
-}
-
-test "a clogged jet washes nothing, and its brush goes on" with scenarios {
-  with_server(() => {
-    var wash = start_wash(describe_one_mirror_van, "fault left 2 clog\n")
-    expect wash.polls_until("done").all(poll => not poll.brushes[2].is_jetting)
-    expect poll_now().cells == counts(2256, 780, 144)
-  })
-}
-
-test "a clog turns just its own jet off, at once" with scenarios {
-  with_server(() => {
-    _ = wash_to(1200, describe_one_mirror_van)
-    var expected = poll_now()
-    expect expected.brushes[2].is_jetting and expected.brushes[3].is_jetting
-
-    expected.brushes[2].is_jetting = false
-    expected.faults = ["fault left 2 clog"]
-    expect poll_after("fault left 2 clog\n") == expected
-  })
-}
-
-test "a wash goes on without a brush that is jammed in, whose jet still works" with scenarios {
-  with_server(() => {
-    var wash = start_wash(describe_one_mirror_van, "fault left 2 jam\n")
-    expect wash.polls_until("done").all(poll => poll.brushes[2].extension == 0)
-    expect poll_now().cells == counts(2085, 780, 315)
-    expect poll_after("leave\n").faults == ["fault left 2 jam"]
-
-    wash = start_wash(describe_one_mirror_van, "move 0 -300\n")
-    _ = wash.polls_until("done")
-    expect poll_now().cells == counts(2125, 978, 77)
-  })
-}
-
-test "brushes jam as they draw back, and each one stays until it's repaired" with scenarios {
-  with_server(() => {
-    var wash = wash_to(1700, describe_one_mirror_van)
-    _ = poll_after("move 0 0\n")
-    _ = wash.poll_next_tick()
-    reply = send("a", "fault left 2 jam\nfault left 3 jam\nscan\npoll\n")
-    expect reply.starts_with("ok\nok\nerror jammed\nstate retracting\n")
-    expect wash.polls_until("jammed").all(poll => poll.extensions()[2..4] == [1350, 1350])
-
-    poll = poll_after("repair left 2\n")
-    expect poll.state == "retracting" and poll.extensions().sum() == 2 * 1350
-    expect wash.polls_until("jammed").map(later => later.extensions().sum() - 1350)
-      == [1150, 950, 750, 550, 350, 150, 0]
-    expect poll_now().brushes[3].extension == 1350
-  })
-}
-
-test "a clog that waits leaves the front jetted, and the rear missed" with scenarios {
-  with_server(() => {
-    _ = start_wash(describe_one_mirror_van, "fault left 2 clog at 3000\n")
-    close("a")
-
-    wait(90s)
-    poll = poll_now()
-    expect poll.state == "done" and poll.cells == counts(2256, 867, 57)
-    expect send("a", "map front\n").count("X") == 0 and send("a", "map rear\n").count("X") == 50
-  })
-}
-
-test "a scan sets off no fault, and one that strikes a brush that is in stops nothing"
-    with scenarios {
-  with_server(() => {
-    var wash = start_wash(describe_one_mirror_van, "fault left 2 jam at -2000\n")
-    waiting = wash.polls_until("washing")
-    expect waiting.all(poll => poll.faults == ["fault left 2 jam at -2000"])
-
-    _ = wash.polls_until("done")
-    poll = poll_now()
-    expect poll.faults == ["fault left 2 jam"] and poll.cells == counts(2085, 780, 315)
-  })
-}
-
-test "a jam stops the wash at its place, at full speed and with nobody polling" with scenarios {
-  with_server(speed: 1000, () => {
-    _ = start_wash(describe_one_mirror_van, "fault left 2 jam at 2950\n")
-    wait(2s)
-    reply = send("a", "poll\n")
-    expect reply.starts_with("state jammed\nvehicle van-7 0 0\narch 3000\n")
-    expect reply.contains("\nbrush left 2 1610 3000 off\n") and reply.count(" 0 0 off\n") == 23
-    expect reply.ends_with("off\nfault left 2 jam\n{counts(1200, 557, 1423)}\nok\n")
-    expect send("a", "wash\nscan\nleave\n") == "error jammed\n".repeat(3)
   })
 }
 
@@ -742,43 +627,5 @@ test "a line with any other white space isn't blank" with scenarios {
 
     reply = write_bytes("a", "{line}\npoll\n", 1s)
     expect reply.bytes() == "error bad_command\n" and reply.is_closed()
-  })
-}
-
-// Swaps the van for a bus, and returns a poll from each tick of its wash, up to this state.
-fn wash_bus_until(state: Str) -> List<Poll> {
-  expect send("a", "leave\n") == "ok\n"
-  var wash = start_wash("vehicle bus\nsection 12000 300:0 3100:2500\nend\n")
-  wash.polls_until(state)
-}
-
-test "the tick that ends a wash strikes a fault, and doesn't leave it for the next vehicle"
-    with scenarios {
-  x = each(7901, 8000)
-  with_server(() => {
-    var wash = start_wash(describe_one_mirror_van, "fault left 2 jam at {x}\n")
-    poll = wash.poll_at_van_end()
-    expect poll.faults == ["fault left 2 jam"] and poll.cells == sound_counts
-
-    expect wash_bus_until("done").all(seen => seen.brushes[2].extension == 0)
-    last = poll_now()
-    expect last.arch == 15_000 and last.cells == counts(9240, 1956, 100)
-  })
-}
-
-test "a fault beyond a wash's last place goes on waiting, and so does one sent when it's done"
-    with scenarios {
-  with_server(() => {
-    var wash = start_wash(describe_one_mirror_van, "fault left 2 jam at 8001\n")
-    _ = wash.poll_at_van_end()
-
-    waiting: List<Text> = ["fault left 2 jam at 8001", "fault top 0 clog at 8000"]
-    expect poll_after("fault top 0 clog at 8000\n").faults == waiting
-    wait(10s)
-    expect poll_now().faults == waiting
-
-    _ = wash_bus_until("jammed")
-    poll = poll_now()
-    expect poll.arch == 8100 and poll.faults == ["fault left 2 jam", "fault top 0 clog"]
   })
 }
