@@ -205,6 +205,19 @@ test "a move can press on a jammed brush, or carry a fitting into it" with scena
   })
 }
 
+test "a body that's moved into a jammed brush shows only as pressure, while it lasts"
+    with scenarios {
+  with_server(() => {
+    var wash = start_wash(describe_one_mirror_van, "fault left 2 jam at 3000\n")
+    _ = wash.polls_until("jammed")
+    for (y, pressure) in [(-500, 28_000), (0, 3000)] {
+      reply = send("a", "move 0 {y}\npoll\n")
+      expect reply.contains("\nbrush left 2 1610 {pressure} off\n")
+      expect not reply.contains("collision")
+    }
+  })
+}
+
 test "of several panels' moves at once, the worst collision is kept" with scenarios {
   with_server(() => {
     _ = wash_to(1700, describe_one_mirror_van)

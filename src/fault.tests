@@ -311,6 +311,29 @@ test "a jam stops the wash at its place, at full speed and with nobody polling" 
   })
 }
 
+test "a fault that's sent to a stopped wash waits until the new wash gets there" with scenarios {
+  with_server(() => {
+    var wash = start_wash(describe_one_mirror_van, "fault left 2 jam at 3000\n")
+    _ = wash.polls_until("jammed")
+    clog = "fault right 2 clog at 1000"
+    jammed = poll_after("{clog}\n")
+    expect jammed.arch == 3000 and jammed.faults == ["fault left 2 jam", clog]
+
+    _ = poll_after("repair left 2\n")
+    _ = wash.polls_until("stopped")
+    expect poll_after("scan\n").faults == [clog]
+    expect wash.polls_until("washing").all(poll => poll.faults == [clog])
+
+    wash.go_on_to(900)
+    expect poll_now().faults == [clog]
+    reached = wash.poll_next_tick()
+    expect reached.arch == 1000 and reached.faults == ["fault right 2 clog"]
+
+    _ = wash.polls_until("done")
+    expect poll_now().cells == counts(2256, 867, 57)
+  })
+}
+
 // Swaps the van for a bus, and returns a poll from each tick of its wash, up to this state.
 fn wash_bus_until(state: Str) -> List<Poll> {
   expect send("a", "leave\n") == "ok\n"

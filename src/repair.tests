@@ -131,6 +131,18 @@ test "a repaired brush retracts, and only a scan restarts the wash" with scenari
   })
 }
 
+test "once a repaired brush is in, the vehicle may leave, and the arch stays" with scenarios {
+  with_server(() => {
+    var wash = start_wash(describe_one_mirror_van, "fault left 2 jam at 3000\n")
+    _ = wash.polls_until("jammed")
+    _ = poll_after("repair left 2\n")
+    _ = wash.polls_until("stopped")
+
+    poll = poll_after("leave\n")
+    expect poll.state == "empty" and poll.arch == 3000
+  })
+}
+
 test "when a jam races a repair, the brush ends up either held or in" with scenarios {
   with_server(() => {
     _ = wash_to(3000, describe_one_mirror_van)

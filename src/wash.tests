@@ -4,7 +4,10 @@ import server/scenarios { close, wait }
 import ./fleet { Parking, Sketch }
 import ./main { with_server }
 import ./panel { Panel, Poll }
-import ./session { Wash, describe_two_mirror_van, move_in_one_tick, poll_now, send, start_wash }
+import ./session {
+  Wash, counts, describe_one_mirror_van, describe_two_mirror_van, move_in_one_tick, poll_after,
+  poll_now, send, sound_counts, start_wash,
+}
 
 const every_map = "map left\nmap right\nmap top\nmap front\nmap rear\n"
 
@@ -23,6 +26,16 @@ test "the bay holds one vehicle, which every panel sees" with scenarios {
     expect send("b", "poll\n").starts_with("state parked\nvehicle two-mirrors")
     expect send("b", describe_two_mirror_van) == "error occupied\n"
     expect send("b", "leave\nleave\n") == "ok\nerror no_vehicle\n"
+  })
+}
+
+test "a name may have 64 letters, and a bad vehicle is refused ahead of a full bay" with scenarios {
+  with_server(() => {
+    expect send("a", "vehicle {"n".repeat(65)}\nsection 100 100:99\nend\n")
+      == "error bad_vehicle line 1: a name is 1 to 64 letters, digits, hyphens or underscores\n"
+    expect send("a", "vehicle {"n".repeat(64)}\nsection 100 100:99\nend\n") == "ok\n"
+    expect send("a", "map top\n") == "map top 1 2\nX\n.\nok\n"
+    expect send("a", "vehicle b\nend\n") == "error bad_vehicle line 2: the vehicle has no body\n"
   })
 }
 
@@ -82,6 +95,27 @@ test "a jet stands in for the brush at a mirror, and a new wash starts a new map
   })
 }
 
+test "the arch doesn't wait for a brush to get down to the deck behind a cab" with scenarios {
+  flatbed = "vehicle flatbed\nsection 2000 400:0 3200:2500\nsection 5000 400:0 1000:2500\nend\n"
+  with_server(() => {
+    var wash = start_wash(flatbed)
+    _ = wash.polls_until("done")
+    poll = poll_now()
+    expect poll.arch == 10_000 and poll.cells == counts(3254, 1638, 104)
+    expect send("a", "map top\n").count("X") == 104
+  })
+}
+
+test "a vehicle that covers no cell's middle is washed, and has no cells" with scenarios {
+  with_server(() => {
+    var wash = start_wash("vehicle speck\nsection 40 40:40\nend\n")
+    _ = wash.polls_until("done")
+    poll = poll_now()
+    expect poll.arch == 3100 and poll.cells == counts(0, 0, 0)
+    expect send("a", "map left\n") == "map left 1 1\n.\nok\n"
+  })
+}
+
 test "after a move, only a scan restarts the wash" with scenarios {
   with_server(() => {
     _ = start_wash(describe_two_mirror_van)
@@ -95,6 +129,18 @@ test "after a move, only a scan restarts the wash" with scenarios {
 
     wait(2m)
     expect send("d", "poll\n").starts_with("state done\n")
+  })
+}
+
+test "a move after a wash is done only changes the position" with scenarios {
+  with_server(() => {
+    var wash = start_wash(describe_one_mirror_van)
+    _ = wash.poll_at_van_end()
+
+    poll = poll_after("move 600 0\n")
+    expect (poll.state, poll.x, poll.y, poll.cells) == ("done", 600, 0, sound_counts)
+    expect send("a", "scan\nwash\n") == "error not_stopped\nerror out_of_bay\n"
+    expect poll_now() == poll
   })
 }
 
