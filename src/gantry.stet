@@ -128,7 +128,7 @@ pub type Gantry {
   }
 
   // Faults stay through washes and vehicles, and only a repair undoes one that has struck.
-  claim every method except [cause_fault, apply_faults, repair, tick, tick_until, advance_to] {
+  claim every method except [cause_fault, repair, tick, tick_until, advance_to] {
     @faults == old @faults
   }
 
@@ -339,6 +339,9 @@ pub fn Gantry.cause_fault(edit self, brush: Brush, kind: FaultKind, fault: Fault
   // A scan or a wash goes on, unless a brush is now jammed out.
   claim is_stuck_out(@pose, @faults) or identical(@visit, old @visit)
 
+  // One that leaves the faults as they were changes nothing.
+  claim if identical(@faults, old @faults) { identical(self, old self) }
+
   // It replaces this brush's fault of this kind, unless that one has struck, and no other.
   claim every other in 0..24 {
     every other_kind: FaultKind {
@@ -349,26 +352,20 @@ pub fn Gantry.cause_fault(edit self, brush: Brush, kind: FaultKind, fault: Fault
     }
   }
 
-  var faults = @faults
-  faults.add(brush, kind, fault)
-  @apply_faults(faults)
+  @faults.add(brush, kind, fault)
+  apply_faults(edit @faults, @pose, edit @jets, edit @visit)
 }
 
-// Takes on these faults, strikes those that a wash has reached, and has them take effect. All that
-// are due strike before any of them stops the wash.
-fn Gantry.apply_faults(edit self, take faults: Faults) {
-  proved require faults.keeps_struck(@faults)
-  claim if identical(old faults, old @faults) and not (old self).is_washing() {
-    identical(self, old self)
-  }
+// Strikes the waiting faults that a wash has reached, and has every struck fault take effect. All
+// that are due strike before any of them stops the wash. It takes a gantry's fields and not the
+// gantry, whose claims needn't hold until this has returned.
+fn apply_faults(edit faults: Faults, pose: Pose, edit jets: Jets, edit visit: Visit?) {
+  if visit?.stage is some(:washing(_)) { faults.strike_up_to(arch.x_of(pose.station)) }
 
-  @faults = faults
-  if @visit?.stage is some(:washing(_)) { @faults.strike_up_to(arch.x_of(@pose.station)) }
-
-  @faults.shut_clogged(edit @jets)
-  if @faults.has_jammed_brush_out(@pose) and edit @visit is some(visit) {
-    visit.stage = :stopped
-    @jets = arch.jets_off
+  faults.shut_clogged(edit jets)
+  if faults.has_jammed_brush_out(pose) and edit visit is some(current) {
+    current.stage = :stopped
+    jets = arch.jets_off
   }
 }
 
@@ -474,7 +471,6 @@ fn Gantry.tick(edit self) {
 
   @ticks += 1
   edit visit = @visit else return
-  var faults = @faults
   match visit.stage {
     :parked | :done => {}
     :stopped => {
@@ -495,14 +491,16 @@ fn Gantry.tick(edit self) {
     :washing(plan) => {
       @pose = @faults.hold(@pose, plan.poses[@pose.station + 1])
       @jets = visit.coverage.wash(@pose, visit.position, @faults)
-      if @pose.station == plan.value.last_station() {
-        faults.strike_up_to(arch.x_of(@pose.station))  // Once it's done, `apply_faults` won't.
-        visit.stage = :done
-      }
     }
   }
 
-  @apply_faults(faults)
+  // Faults come before a wash is called done, so its last tick is like any other.
+  apply_faults(edit @faults, @pose, edit @jets, edit @visit)
+  if edit @visit is some(current) { current.finish_if_washed(@pose) }
+}
+
+fn Visit.finish_if_washed(edit self, pose: Pose) {
+  if @stage is :washing(plan) and pose.station == plan.value.last_station() { @stage = :done }
 }
 
 // Faults make no difference to a scan, so a wash whose faults were all repaired by its end begins
