@@ -1,5 +1,6 @@
-// The breakdowns that a panel has asked for. gantry.stet says what they do to the machine.
-import ./arch { Brush, Jets, Offset, Pose, brush_count }
+// The record of the breakdowns that a panel has asked for. gantry.stet says when they strike and
+// what they do to the machine, and coverage.stet what a clogged jet leaves unwashed.
+import ./arch { Brush, Offset, Pose, brush_count }
 import ./safety { is_stuck_out }
 
 // A jam holds a brush where it is, and a clog blocks its jet. A poll lists them in this order.
@@ -69,36 +70,6 @@ fn is_due(fault: Fault?, x: Int) -> Bool { fault is some(:waiting(place)) and pl
 pub fn Faults.clear(edit self, brush: Brush) {
   @jams[brush] = none
   @clogs[brush] = none
-}
-
-// Returns the pose that the machine gets to when it's sent from one to another. A brush that
-// was freed during a wash can be too far behind to get there, and is safe anywhere short of it.
-pub fn Faults.hold(self, from: Pose, take to: Pose) -> Pose {
-  claim result.station == (old to).station
-  claim every brush in 0..24 {
-    (was, wanted) = (from.extensions[brush], (old to).extensions[brush])
-    result.extensions[brush] == if @is_jammed(brush) { was } else { min(wanted, was + 200) }
-  }
-
-  for brush, was in from.extensions {
-    to.extensions[brush] = if @is_jammed(brush) {
-      was
-    } else {
-      min(to.extensions[brush], was + arch.brush_speed)
-    }
-  }
-
-  to
-}
-
-pub fn Faults.shut_clogged(self, edit jets: Jets) {
-  claim every brush in 0..24 {
-    jets[brush] == ((old jets)[brush] and not @is_clogged(brush))
-  }
-
-  for brush in 0..brush_count {
-    if @is_clogged(brush) { jets[brush] = false }
-  }
 }
 
 pub fn Faults.has_jammed_brush_out(self, pose: Pose) -> Bool {

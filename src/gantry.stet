@@ -362,10 +362,20 @@ pub fn Gantry.cause_fault(edit self, brush: Brush, kind: FaultKind, fault: Fault
 fn apply_faults(edit faults: Faults, pose: Pose, edit jets: Jets, edit visit: Visit?) {
   if visit?.stage is some(:washing(_)) { faults.strike_up_to(arch.x_of(pose.station)) }
 
-  faults.shut_clogged(edit jets)
+  shut_clogged(edit jets, faults)
   if faults.has_jammed_brush_out(pose) and edit visit is some(current) {
     current.stage = :stopped
     jets = arch.jets_off
+  }
+}
+
+fn shut_clogged(edit jets: Jets, faults: Faults) {
+  claim every brush in 0..24 {
+    jets[brush] == ((old jets)[brush] and not faults.is_clogged(brush))
+  }
+
+  for brush in 0..arch.brush_count {
+    if faults.is_clogged(brush) { jets[brush] = false }
   }
 }
 
@@ -474,7 +484,7 @@ fn Gantry.tick(edit self) {
   match visit.stage {
     :parked | :done => {}
     :stopped => {
-      @pose = @faults.hold(@pose, @pose.drawn_back())
+      @pose = step_toward(@pose, @pose.drawn_back(), @faults)
       prove if not (old self).is_moving() { identical(@pose, old @pose) }
     }
     :scanning_out(plan) => {
@@ -489,7 +499,7 @@ fn Gantry.tick(edit self) {
       if @pose.station == 0 { visit.stage = :washing(plan) }
     }
     :washing(plan) => {
-      @pose = @faults.hold(@pose, plan.poses[@pose.station + 1])
+      @pose = step_toward(@pose, plan.poses[@pose.station + 1], @faults)
       @jets = visit.coverage.wash(@pose, visit.position, @faults)
     }
   }
@@ -497,6 +507,29 @@ fn Gantry.tick(edit self) {
   // Faults come before a wash is called done, so its last tick is like any other.
   apply_faults(edit @faults, @pose, edit @jets, edit @visit)
   if edit @visit is some(current) { current.finish_if_washed(@pose) }
+}
+
+// Returns the pose that the machine gets to in one tick, when it's sent from one to another.
+// - A jammed brush stays where it is.
+// - Any other goes out no faster than its speed limit. Nothing else keeps a brush to that limit
+//   once it's freed during a wash, behind its path. It's safe anywhere short of that path.
+// The two share a loop because a pass for each cost the largest wash 4% more instructions.
+fn step_toward(from: Pose, take to: Pose, faults: Faults) -> Pose {
+  claim result.station == (old to).station
+  claim every brush in 0..24 {
+    (was, wanted) = (from.extensions[brush], (old to).extensions[brush])
+    result.extensions[brush] == if faults.is_jammed(brush) { was } else { min(wanted, was + 200) }
+  }
+
+  for brush, was in from.extensions {
+    to.extensions[brush] = if faults.is_jammed(brush) {
+      was
+    } else {
+      min(to.extensions[brush], was + arch.brush_speed)
+    }
+  }
+
+  to
 }
 
 fn Visit.finish_if_washed(edit self, pose: Pose) {
