@@ -54,29 +54,44 @@ pub type Gantry {
   pub readonly faults: Faults = Faults {},
   pub readonly visit: Visit? = none,
 }
-  // Brushes are out only within a plan for where the vehicle stands, or while a wash is stopped.
-  claim if @visit is some(visit) { visit.allows(@pose, @faults) } else { is_retracted(@pose) }
-
+  // --- Clearances, pressure and speed: rules 1 to 3 in NOTES.md ---
   // No brush is in a clearance or pressed too far into the body, during a scan or a wash.
   claim if @visit is some(visit) and visit.stage.is_under_way() {
     is_safe(@pose, visit.vehicle.value, visit.position)
   }
 
-  // The marks are for this vehicle's surface cells: all of them, and each one once.
-  claim if @visit is some(visit) { is_outline(visit.coverage.cells.value, visit.vehicle.value) }
-
-  // Whenever a brush is on a fitting or in its clearance, that's on record.
-  claim if @visit is some(visit) { visit.reports_collisions(@pose) }
-
-  // Only a move changes that record, until the vehicle leaves.
-  claim every method except [move_vehicle, release] {
-    if (old @visit) is some(before) {
-      @visit is some(visit) and visit.collisions == before.collisions
+  // Nothing but a move brings a brush into a clearance, or presses it too far into the body.
+  claim every method except [move_vehicle] {
+    every brush in 0..24 {
+      if (old self).is_harmless(brush) { @is_harmless(brush) }
     }
   }
 
-  // Only time moves the machine.
+  // Only time moves the machine, and `tick` claims the speed limit.
   claim every method except [tick, tick_until, advance_to] { @pose == old @pose }
+
+  // --- A stopped wash: rule 4 ---
+  // A stopped wash stays stopped until a new scan, or until the vehicle leaves. `move_vehicle`
+  // claims that a move stops it, and `tick` that the brushes then retract.
+  claim every method except [rescan, release] {
+    if (old self).is_stopped() { @is_stopped() and @pose.station == old @pose.station }
+  }
+
+  // For as long as a wash is stopped, the jets are off and no mark changes. A new scan starts with
+  // the marks that the stop left.
+  claim if @is_stopped() { are_off(@jets) }
+  claim every method except [release] {
+    if (old self).is_stopped() { @keeps_marks(old self) }
+  }
+
+  // Nothing but a move, or a jammed brush that's out, stops a wash.
+  claim every method except [move_vehicle] {
+    if @is_stopped() { (old self).is_stopped() or is_stuck_out(@pose, @faults) }
+  }
+
+  // --- The map: rule 5 ---
+  // The marks are for this vehicle's surface cells: all of them, and each one once.
+  claim if @visit is some(visit) { is_outline(visit.coverage.cells.value, visit.vehicle.value) }
 
   // Only time washes anything. A command leaves the marks alone, or starts over with all missed.
   claim every method except [tick, tick_until, advance_to] {
@@ -91,41 +106,33 @@ pub type Gantry {
     @keeps_marks(old self)
   }
 
-  // A stopped wash stays stopped until a new scan, or until the vehicle leaves.
-  claim every method except [rescan, release] {
-    if (old self).is_stopped() { @is_stopped() and @pose.station == old @pose.station }
+  // --- Collisions: rule 6 ---
+  // Whenever a brush is on a fitting or in its clearance, that's on record.
+  claim if @visit is some(visit) { visit.reports_collisions(@pose) }
+
+  // Only a move changes that record, until the vehicle leaves.
+  claim every method except [move_vehicle, release] {
+    if (old @visit) is some(before) {
+      @visit is some(visit) and visit.collisions == before.collisions
+    }
   }
 
-  // For as long as a wash is stopped, the jets are off and no mark changes. A new scan starts with
-  // the marks that the stop left.
-  claim if @is_stopped() { are_off(@jets) }
-  claim every method except [release] {
-    if (old self).is_stopped() { @keeps_marks(old self) }
-  }
-
-  // A jammed brush never moves, and the arch never moves while one is out.
+  // --- Faults: rules 7 to 9. `repair` and `scan_ignores_faults` have the claims for rule 10 ---
+  // A jammed brush never moves.
   claim every method {
     every brush in 0..24 {
       if (old @faults).is_jammed(brush) { @pose.extensions[brush] == (old @pose).extensions[brush] }
     }
   }
 
+  // While one is out, the wash is stopped and the arch never moves.
   claim if is_stuck_out(@pose, @faults) { @is_stopped() }
   claim every method {
     if is_stuck_out(old @pose, old @faults) { @pose.station == old @pose.station }
   }
 
-  // Nothing but a move brings a brush into a clearance, or presses it too far into the body.
-  claim every method except [move_vehicle] {
-    every brush in 0..24 {
-      if (old self).is_harmless(brush) { @is_harmless(brush) }
-    }
-  }
-
-  // Nothing but a move, or a jammed brush that's out, stops a wash.
-  claim every method except [move_vehicle] {
-    if @is_stopped() { (old self).is_stopped() or is_stuck_out(@pose, @faults) }
-  }
+  // A clogged jet is off.
+  claim are_clogged_off(@jets, @faults)
 
   // Faults stay through washes and vehicles, and only a repair undoes one that has struck.
   claim every method except [cause_fault, repair, tick, tick_until, advance_to] {
@@ -142,8 +149,9 @@ pub type Gantry {
     }
   }
 
-  // A clogged jet is off.
-  claim are_clogged_off(@jets, @faults)
+  // --- What a visit keeps. These carry no rule themselves, but the claims above rest on them ---
+  // Brushes are out only within a plan for where the vehicle stands, or while a wash is stopped.
+  claim if @visit is some(visit) { visit.allows(@pose, @faults) } else { is_retracted(@pose) }
 
   // The other claims are about the vehicle that was admitted, where the last move put it.
   claim every method except [release] {
