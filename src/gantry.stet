@@ -404,7 +404,7 @@ pub fn Gantry.repair(edit self, brush: Brush) {
 
 // Runs every tick up to `now`. Those in which nothing moves cost nothing.
 pub fn Gantry.advance_to(edit self, now: Int) {
-  // Every request begins with this, so a panic here would jam the gantry for good.
+  // Every request begins with this, so after a panic here no request could ever be answered.
   claim never panics
   claim same as Gantry.tick_until
   claim @ticks == max(old @ticks, now)

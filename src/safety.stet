@@ -1,5 +1,7 @@
-// The terms that the safety claims use. They describe the machine a second time, in the bay's frame
-// and with README.md's own numbers, so that a slip in the planner's geometry can't hide here too.
+// The terms that the claims use for the machine: clearances, what a brush or a jet reaches,
+// collisions, the brushes' speed, and what faults do and when they strike. They describe it a
+// second time, in the bay's frame and with README.md's own numbers, so that a slip in the code
+// that they check can't hide here too.
 import ./arch { Brush, Jets, Pose, Position }
 import ./collision { Collision }
 import ./fault { Fault, FaultKind, Faults }

@@ -5,7 +5,7 @@ import shared_state { SharedState }
 import tasks
 import server/listener
 import ./arch { Brush, Offset, Position }
-import ./description as meaning { as_slabs, marks_fittings, slabs_of }
+import ./description { as_slabs, marks_fittings, slabs_of }
 import ./fault { Fault, FaultKind }
 import ./gantry { Gantry, Refusal }
 import ./report
