@@ -21,7 +21,9 @@ There are none.
 - A `move` to where the vehicle already stands still stops a scan or a wash. One before a wash is ordered, or after it's done, only changes the position.
 - The arch stays where a wash or a stop left it, and the next scan starts from there.
 - A cell is judged at its middle. A part of the body that's too thin to cover any cell's middle has no cell, but the brushes still avoid it.
+- Only a brush of a cell's own bank brushes it, so a side brush gets no credit for touching the roof's edge, the front or the rear.
 - No jet washes a cell that has a fitting straight in front of it within 1500. On the front and the rear, a fitting between the cell and its side jet blocks that jet too, even one that is mounted flush on that end. A fitting that stands clear of the end, even by 1, hides only the cells straight behind it.
+- A jet shows as on in a tick in which it washes a cell, unless a fault or a move follows.
 - A fault's BANK and SLOT are spelled just as a poll spells them, so `02` and `+2` are bad commands. Its X is read as `move` reads a number.
 - All the waiting faults that are due in one tick strike together, even if one of them stops the wash. What that tick washed stays on the map.
 - A brush that's freed during a wash goes back out to its path even if it has nothing left to wash. On the way, it and its jet wash what they reach from where it is.

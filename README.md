@@ -1,11 +1,15 @@
 # Fleet Wash Gantry
 
-A simulated wash arch, for testing a depot's control panel over TCP. You describe a vehicle and order a wash. The arch scans the vehicle, steers 24 brushes around its mirrors, beacons and hoses, and uses water jets where a brush can't go.
+This program simulates a town depot's vehicle wash, so that you can test the depot's control panel without the real machine. The panel connects to it over TCP. You describe a vehicle and order a wash. The arch scans the vehicle, steers 24 brushes around its mirrors, beacons and hoses, and uses water jets where a brush can't go. A poll shows what the machine is doing, and a map shows what was left unwashed. You can also move the vehicle in mid-wash, jam a brush or clog a jet, to see how the panel copes.
+
+## Washing a van
+
+Build the server and start it:
 
     stet build
     tmp/main --listen 127.0.0.1:9000 --speed 100
 
-`--speed` runs the gantry 1 to 1000 times faster than real time. At the default of 1, this van takes 81 seconds. In another terminal, with bash:
+`--speed` runs the gantry 1 to 1000 times faster than real time. At the default of 1, the van below takes 81 seconds. In another terminal, run this with bash. It parks the van, washes it, and prints the top of the map of its left side.
 
 ```bash
 exec 3<>/dev/tcp/127.0.0.1/9000
@@ -22,6 +26,9 @@ sleep 2
 echo 'map left' >&3
 head -n 15 <&3
 ```
+
+It prints:
+
 ```
 ok
 ok
@@ -119,45 +126,31 @@ The arch never slows for a brush that's still on its way out. So an open deck ju
 - Each bank washes the face that it looks at. The side banks' jets also wash the front and the rear, each its own half.
 - A tick is half a second. In one tick a brush moves at most 200, and the arch moves 100 as it washes or 500 as it scans. A wash runs from x = -3500 to 3000 past the tail.
 
-## What's proved, and what's tested
+## What's proved, and what's only tested
 
-**Proved of the simulated gantry,** for every vehicle that it admits and any order of commands:
-- During a scan or a wash, no brush is inside a fitting's clearance or more than 60 mm into the body. The clearances hold between ticks too. This is about the vehicle that was admitted, where the last move put it.
-- Nothing but a move brings a brush into a clearance or a pressure over 3000 Pa, so faults alone never do. Such a pressure lasts only while the wash is stopped, and that brush draws back or is jammed. A brush that is in reads 0.
-- No brush moves more than 200 mm in a tick, and nothing but a tick moves one. Catching up with the clock is the same as running every tick.
-- A move during a scan or a wash always stops it, and so does a jammed brush that's out. Nothing else does. The arch then stands still and every brush that isn't jammed retracts at full speed. It stays stopped, with its jets off and its maps as they were, until a new scan starts or the vehicle leaves. A moving vehicle can still run into a brush that isn't in yet.
-- A jammed brush never moves, and the arch never moves while one is out. A clogged jet is off.
-- `fault` and `repair` change just the faults that they name. A waiting fault strikes as soon as a wash has the arch at its place or beyond, even in the tick that ends it, and not before. Nothing else changes a fault.
-- `repair` changes nothing but those faults, so it never stops a scan or a wash. Once a scan has begun, faults make no difference to how it moves the arch or when it ends. In a wash, the arch goes on by 100 mm in every tick until it's done or stopped.
-- In a wash, a brush that isn't jammed keeps to its planned path. One that has been freed goes out by 200 mm a tick until it meets that path, and never beyond it. Another brush's faults never take it off that path, unless they stop the wash.
-- Whenever a brush that's out is on a fitting, that fitting is on record as `hit`, and whenever one is in its clearance, as `near` or `hit`. A vehicle arrives with no collisions. A move adds just those at the place where it ends, so none if the brushes are in, and never turns `hit` into `near`. Nothing else changes the record until the vehicle leaves.
-- A square of a face has one cell if some of the body is behind its middle, and otherwise none. Every cell has exactly one mark, and the three counts are the counts of those marks.
-- Cells start as missed, and no mark gets worse until a new `wash`.
-- A cell becomes brushed just when a brush of its own bank is on its middle during a wash. So a side brush gets no credit for touching the roof's edge, the front or the rear.
-- Failing that, a missed cell becomes jetted just when a jet of its own bank has it in range during a wash, isn't clogged, and has no fitting in the way. On the front and the rear, a fitting straight in front of the cell counts as in the way too. The jet shows as on in that tick, unless a fault or a move follows.
-- `vehicle`, `wash`, `move`, `scan`, `leave`, `fault` and `repair` are accepted in just the states that allow them. `wash`, `scan` and `leave` are refused as `jammed` just when a jammed brush is out.
+In short, the gantry's safety and the honesty of its map are proved. How well it washes is only tested, and so is most of the reading of requests and the writing of replies.
 
-The planned paths are proved safe, but aren't proved to wash anything. It's only tested that a wash passes over the whole vehicle, that the brushes go out as far as they safely can, and that the same paths are planned with faults as without.
+**These are proved,** which means that the compiler has checked them for every vehicle that the gantry admits, and for any order of commands:
+- **The brushes keep clear.** During a scan or a wash, no brush enters a fitting's clearance or presses harder than 3000 Pa. Only a `move` can bring either about, and faults alone never do. No brush ever moves more than 200 mm in a tick.
+- **A move stops the wash.** The arch stands still, the jets go off, and every brush that isn't jammed retracts at full speed. The wash stays stopped, with its maps as they were, until a new scan starts or the vehicle leaves.
+- **The map is honest.** Every cell is exactly one of brushed, jetted or missed. It's brushed only if a brush touched it, and jetted only if a jet that wasn't clogged reached it.
+- **Collisions are reported.** If a move ends with a fitting or its clearance on a brush that's out, the poll says so until the vehicle leaves. It reports no collision that didn't happen.
+- **Faults do what they should.** A jammed brush never moves, the arch never moves while one is out, and a clogged jet is off. A waiting fault strikes as soon as a wash has the arch at its place or beyond, and not before. One that has struck stays until it's repaired, and a repair never stops or delays a scan or a wash.
 
-**Proved of what's read and written:**
-- If a description is accepted, the vehicle has every fitting and section that its lines give, with their numbers, and nothing else. No line is dropped as a description is read, and the gantry is given the vehicle that was parsed. A blank line adds nothing to the vehicle, and is never the line that the parser refuses. Otherwise, which descriptions are accepted is only tested.
-- A `move` that succeeds gives the gantry the two numbers on its line, and no command but `scan` asks it to restart a stopped wash.
-- A poll ends with its count of missed cells, and then one line for each fitting that has a collision on record, in order, with its number, its kind and `hit` or `near`.
-- A map's text has each cell's mark in that cell's square, and a dot in every other, facing the way that's described above.
+**These are only tested,** on chosen and generated examples:
+- A wash passes over the whole vehicle, the brushes go out as far as they safely can, and the wash ends on time. The planned paths are proved safe, but aren't proved to wash anything.
+- Each request is read, passed to the gantry and answered as the protocol says. That includes which descriptions are accepted, which error a refusal gives, and a poll's `state`, `brush` and `fault` lines.
+- The pressure readings are exact, and a jet is off unless it has a cell to wash.
+- A collision changes nothing but its own line. Faults don't change the planned paths, a repair leaves the other jets as they'd have been, and a wash whose faults were all repaired in its scan gives the same polls as a sound one.
+- The time limits hold, a full server turns a newcomer away, and several panels can act at once.
+
+### More of what's proved
+- A vehicle that's accepted has just the sections and fittings that its lines give. A blank line adds nothing to it, and is never the line that the parser refuses.
+- The gantry accepts `vehicle`, `wash`, `move`, `scan` and `leave` in just the states that allow them. It refuses `wash`, `scan` and `leave` as `jammed` just when a jammed brush is out. Nothing but a move or such a brush stops a wash.
+- The clearances hold between ticks too. In a wash, a brush that isn't jammed keeps to its planned path, or goes out to it at full speed if it was freed.
+- In a wash, a cell gets its mark as soon as a brush or a working jet of its own bank reaches it, and no mark gets worse until a new `wash`. A map's text has each mark in its cell's square.
 - Parsing a description, admitting a vehicle, `wash`, `move`, `scan`, causing or repairing a fault, a tick, and writing a poll or a map can't panic, unless memory or time runs out.
 
+None of the proved rules rests on a check at run time. `stet prove --list-claims` prints their exact wording, and `stet test --thorough --scripts` runs the tests.
+
 The claims describe the machine, a description, a map and the collision lines a second time, in src/safety.stet, src/description.stet, src/outline.stet and src/drawing.stet. So a change to one of those rules has to be made there too.
-
-**Also only tested:**
-- Telling the commands apart, passing over a blank line between them, reading a `fault` or a `repair` line, and passing each request to the gantry and its reply back.
-- Which error a refusal gives, apart from `jammed`.
-- The rest of a poll's text, including its state and its `fault` lines.
-- The exact pressure readings, and that a jet is off unless it has a cell to wash.
-- That a collision changes nothing else.
-- That a repair leaves the other jets as they'd have been in later ticks, and that a wash whose faults were all repaired in its scan gives the same polls as a sound one.
-- The time limits on a connection, and its `error timeout`.
-- That a wash comes to its end, its timing, and several panels acting at once.
-
-In one test a panel describes generated vehicles over the protocol, polls every tick of a wash that's stopped and restarted, and checks the replies against maps and collisions that it works out for itself. In another it follows washes with generated faults, beside the same wash with none, and checks that a fault that waits does just what one sent by hand does. In a third it repairs generated faults on the run, beside a sound wash and one that's never repaired.
-
-None of the proved rules rests on a check at run time.
